@@ -1,0 +1,15 @@
+# Notes
+
+## Open questions about the spec
+- **Is a closed hole "available"?** The spec stacks "against the current front", so here it isn't. A small item never goes into a hole that touching disks have closed off, even if it would fit. It may go into a pocket that's still open, however narrow the opening, since a bud grows in place and doesn't fall there.
+- **Which end of a cone comes first?** Either. The caller gives the radius at both ends, and stacking starts at the one called the bottom.
+- **May disks overlap in the fixed-angle layout?** The spec forbids that only in stacking mode, and wants counts from actual contacts. So the caller chooses a spacing, disks that overlap count as touching, and a layout whose disks don't touch has no spirals.
+
+## Rules that must always hold
+1. Adding an item never moves one that's already placed, and an item that's refused changes nothing.
+2. Stacked disks never overlap each other by more than the tolerance, or hang over an end of the surface by more than that.
+3. Each stacked item takes the lowest place that's open to it, and is refused only if there's none.
+4. Ties are always settled the same way, so the same items give the same arrangement.
+5. Two items are listed as neighbors exactly when they touch.
+6. Spiral counts come from disks that really touch, and never from a formula for what they should be.
+7. Every change in the counts is reported, at the item that made it.
