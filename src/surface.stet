@@ -1,0 +1,90 @@
+// The geometry of a cylinder or a cone.
+//
+// Both can be unrolled flat without stretching, and every length here is measured on that unrolled
+// sheet. The formulas never measure from a cone's tip, which is very far away when the cone is
+// nearly a cylinder.
+
+import math { pi, tau }
+
+// Outside these limits, a product of a few lengths could overflow or vanish.
+const shortest_length = 1e-50
+const longest_length = 1e50
+
+// A round patch of a surface.
+pub data Disk {
+  // How far its center is around the axis, in radians, counterclockwise as seen from above. Seen
+  // from outside, a larger angle is further to the right.
+  angle: F64,
+  // How far its center is from the bottom rim, measured up the surface.
+  rise: F64,
+  radius: F64,
+}
+
+// A point in space. The surface's axis is the z axis, and its bottom rim is at z = 0.
+pub data Point { x: F64, y: F64, z: F64 }
+
+pub type Surface {
+  bottom_radius: F64,
+  // How much the radius grows, and how much z does, for each unit of rise.
+  flare: F64,
+  steepness: F64,
+  // The rise of the top rim.
+  pub readonly length: F64,
+}
+
+pub data BadSurface {}
+
+BadSurface is Shown {
+  fn text(self) -> Text {
+    "a surface needs some area, and each of its measures must be 0 or from 1e-50 to 1e50"
+  }
+}
+
+internal fn is_length(value: F64) -> Bool { shortest_length <= value <= longest_length }
+
+pub fn Surface.cylinder(radius: F64, height: F64) -> Surface fails BadSurface {
+  Surface.cone(radius, radius, height)
+}
+
+// A cone that may narrow or widen on its way up. A radius of 0 is a tip, and a height of 0 makes a
+// flat ring.
+pub fn Surface.cone(bottom_radius: F64, top_radius: F64, height: F64) -> Surface fails BadSurface {
+  measures = [bottom_radius, top_radius, height]
+  if not measures.all(measure => measure == 0.0 or is_length(measure)) { fail BadSurface {} }
+
+  growth = top_radius - bottom_radius
+  length = growth.hypot(height)
+  if length == 0.0 or max(bottom_radius, top_radius) == 0.0 { fail BadSurface {} }
+  Surface { bottom_radius, flare: growth / length, steepness: height / length, length }
+}
+
+// The distance from the axis to the surface.
+pub fn Surface.radius_at(self, rise: F64) -> F64 { @bottom_radius + @flare * rise }
+
+pub fn Surface.point_at(self, angle: F64, rise: F64) -> Point {
+  radius = @radius_at(rise)
+  Point { x: radius * angle.cos(), y: radius * angle.sin(), z: rise * @steepness }
+}
+
+// The space between two disks, the shorter way around. It's negative if they overlap.
+pub fn Surface.gap(self, a: Disk, b: Disk) -> F64 {
+  @gap_across(a, b, shorter_way(b.angle - a.angle))
+}
+
+// The space between two disks, along a path that goes `sweep` radians around the axis.
+internal fn Surface.gap_across(self, a: Disk, b: Disk, sweep: F64) -> F64 {
+  climb = b.rise - a.rise
+  chord = @chord(sweep)
+  sideways_squared = @radius_at(a.rise) * @radius_at(b.rise) * chord * chord
+  (climb * climb + sideways_squared).sqrt() - (a.radius + b.radius)
+}
+
+// The distance between two points `sweep` radians apart, where the surface's radius is 1. Once they
+// are half a circle apart on the unrolled sheet, the shortest path goes through the tip.
+fn Surface.chord(self, sweep: F64) -> F64 {
+  if @flare == 0.0 { return sweep.abs() }
+  2.0 * (min((@flare * sweep).abs(), pi) / 2.0).sin() / @flare.abs()
+}
+
+// The same direction as an angle, from -pi to pi.
+internal fn shorter_way(angle: F64) -> F64 { angle - tau * (angle / tau).round() }

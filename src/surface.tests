@@ -1,0 +1,42 @@
+import math { pi, tau }
+
+fn dot(angle: F64, rise: F64) -> Disk { Disk { angle, rise, radius: 0.0 } }
+
+test "a measure that's negative, extreme or not a number is refused" {
+  bad = each(-1.0, 1e-60, 1e60, F64.infinity(), F64.nan())
+  expect Surface.cone(bad, 1.0, 1.0) fails BadSurface {}
+  expect Surface.cone(1.0, bad, 1.0) fails BadSurface {}
+  expect Surface.cone(1.0, 2.0, bad) fails BadSurface {}
+}
+
+test "a surface with no area is refused" {
+  expect Surface.cylinder(0.0, 1.0) fails BadSurface {}
+  expect Surface.cylinder(1.0, 0.0) fails BadSurface {}
+}
+
+test "a cone's top rim is where its measures say" {
+  cone = Surface.cone(5.0, 2.0, 4.0)
+  expect cone.length == 5.0
+  top = cone.point_at(pi / 2.0, 5.0)
+  expect top.x.is_near(0.0, 1e-12) and top.y.is_near(2.0, 1e-12) and top.z.is_near(4.0, 1e-12)
+}
+
+test "a gap on a cylinder is measured the shorter way around" {
+  cylinder = Surface.cylinder(10.0, 100.0)
+  a = Disk { angle: 0.1, rise: 1.0, radius: 1.0 }
+  b = Disk { angle: tau - 0.2, rise: 5.0, radius: 1.5 }
+  expect cylinder.gap(a, b).is_near(2.5, 1e-12) and cylinder.gap(b, a).is_near(2.5, 1e-12)
+}
+
+test "a gap on a cone is measured on the unrolled sheet" {
+  // These unroll to half a circle, so opposite sides are at a right angle from the tip.
+  widening = Surface.cone(0.0, 5.0, 75.0.sqrt())
+  narrowing = Surface.cone(5.0, 0.0, 75.0.sqrt())
+  expect widening.gap(dot(0.0, 3.0), dot(pi, 4.0)).is_near(5.0, 1e-12)
+  expect narrowing.gap(dot(0.0, 7.0), dot(pi, 6.0)).is_near(5.0, 1e-12)
+}
+
+test "a cone that's nearly a cylinder loses no precision" {
+  cone = Surface.cone(10.0, 10.0 + 1e-13, 100.0)
+  expect cone.gap(dot(0.0, 1.0), dot(0.3, 5.0)).is_near(5.0, 1e-12)
+}
