@@ -3,9 +3,22 @@
 
 pub module
 
+import ./src/head
+import ./src/pattern
 import ./src/surface
 
 pub type Surface = surface.Surface
 pub type BadSurface = surface.BadSurface
 pub type Disk = surface.Disk
 pub type Point = surface.Point
+
+// The fixed-angle layout on a flat disk.
+pub type Head<Item: Owned> = head.Head<Item>
+pub type HeadError = head.HeadError
+pub const golden_angle: F64 = head.golden_angle
+pub const pressed = head.pressed
+pub const apart = head.apart
+
+// What a layout returns.
+pub type Pattern<Item: Owned> = pattern.Pattern<Item>
+pub type Placed<Item: Owned> = pattern.Placed<Item>

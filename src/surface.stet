@@ -58,6 +58,11 @@ pub fn Surface.cone(bottom_radius: F64, top_radius: F64, height: F64) -> Surface
   Surface { bottom_radius, flare: growth / length, steepness: height / length, length }
 }
 
+// A flat disk with no edge.
+internal fn Surface.plane() -> Surface {
+  Surface { bottom_radius: 0.0, flare: 1.0, steepness: 0.0, length: F64.infinity() }
+}
+
 // The distance from the axis to the surface.
 pub fn Surface.radius_at(self, rise: F64) -> F64 { @bottom_radius + @flare * rise }
 

@@ -1,0 +1,60 @@
+// The classic layout of a sunflower's head (Vogel's model). Each item is a fixed angle on from the
+// one before, and further from the center.
+
+import math { pi, tau }
+import ./pattern { Pattern }
+import ./surface { Disk, Surface, is_length }
+
+// About 137.5 degrees.
+pub const golden_angle = pi * (3.0 - 5.0.sqrt())
+
+// Spacings for disks of one size at the golden angle. The first presses them into their neighbors,
+// as real seeds are, and the second keeps them all apart.
+pub const pressed = 0.95
+pub const apart = 1.3
+
+pub type Head<Item: Owned> {
+  // The surface is flat, so an item's rise is its distance from the center.
+  pub readonly pattern: Pattern<Item>,
+  spacing: F64,
+  angle: F64,
+  // The sum of the squares of the radii so far.
+  area: F64 = 0.0,
+}
+
+pub type HeadError = bad_spacing | bad_angle | bad_tolerance | bad_radius
+
+HeadError is Shown {
+  fn text(self) -> Text {
+    match self {
+      :bad_spacing => "the spacing must be from 1e-50 to 1e50"
+      :bad_angle => "the angle must be a finite number"
+      :bad_tolerance => "the tolerance must be 0 or from 1e-50 to 1e50"
+      :bad_radius => "an item's radius must be from 1e-50 to 1e50"
+    }
+  }
+}
+
+// At a spacing of 1, the head's area is the sum of its disks' areas. The angle is in radians.
+// Disks touch if they overlap, or if the gap between them is no more than the tolerance.
+pub fn Head.new(spacing: F64, angle: F64 = golden_angle, tolerance: F64 = 0.0) -> Head<Item>
+    fails HeadError {
+  if not is_length(spacing) { fail :bad_spacing }
+  if not angle.is_finite() { fail :bad_angle }
+  if not (tolerance == 0.0 or is_length(tolerance)) { fail :bad_tolerance }
+  Head { pattern: Pattern.new(Surface.plane(), tolerance), spacing, angle: angle.floor_mod(tau) }
+}
+
+// Places an item, and returns its number.
+pub fn Head.add(edit self, take item: Item, radius: F64) -> Size fails HeadError {
+  if not is_length(radius) { fail :bad_radius }
+
+  // Each item has a ring whose area is in proportion to its own, and is centered halfway through
+  // that area.
+  index = @pattern.placed.size
+  rise = @spacing * (@area + radius * radius / 2.0).sqrt()
+  disk = Disk { angle: (F64(index) * @angle).floor_mod(tau), rise, radius }
+  @pattern.add(item, disk, @pattern.touched_by(disk))
+  @area += radius * radius
+  index
+}

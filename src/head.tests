@@ -1,0 +1,61 @@
+import math { pi }
+
+fn equal_seeds(count: Size, spacing: F64, angle: F64 = golden_angle) -> Head<Int> {
+  var head = Head<Int>.new(spacing, angle)
+  for seed in 0..count { _ = head.add(seed, 1.0) }
+  head
+}
+
+test "equal seeds follow Vogel's formula" {
+  for n, seed in equal_seeds(200, 2.0).pattern.placed {
+    angle = (137.50776405003785 * F64(n)).to_radians()
+    distance = 2.0 * (F64(n) + 0.5).sqrt()
+    expect seed.item == n and seed.center.z == 0.0
+    expect seed.center.x.is_near(distance * angle.cos(), 1e-9)
+    expect seed.center.y.is_near(distance * angle.sin(), 1e-9)
+  }
+}
+
+test "a larger item takes up a wider ring" {
+  var head = Head<Text>.new(1.0, -pi / 2.0)
+  expect head.add("large", 4.0) == 0 and head.add("small", 2.0) == 1
+  expect head.pattern.placed[0].center.x.is_near(8.0.sqrt(), 1e-12)
+  expect head.pattern.placed[1].center.y.is_near(-(18.0.sqrt()), 1e-12)
+}
+
+test "equal seeds that are set apart never touch" {
+  expect equal_seeds(1000, apart).pattern.neighbors.all(neighbors => neighbors.is_empty())
+}
+
+test "neighbors are the disks that touch in the plane" (sizes: List<u8>, is_loose: Bool) {
+  // No two of these disks are within rounding of the tolerance.
+  tolerance = if is_loose { 7.3 } else { 0.0 }
+  var head = Head<u8>.new(pressed, tolerance: tolerance)
+  for size in sizes { _ = head.add(size, F64(size) + 1.0) }
+
+  placed = head.pattern.placed
+  for index, a in placed {
+    var expected = List<Size>()
+    for other, b in placed {
+      distance = (a.center.x - b.center.x).hypot(a.center.y - b.center.y)
+      if other != index and distance <= a.disk.radius + b.disk.radius + tolerance {
+        expected.push(other)
+      }
+    }
+
+    expect head.pattern.neighbors[index] == expected
+  }
+}
+
+test "bad numbers are refused" {
+  bad = each(-1.0, 1e60, F64.infinity(), F64.nan())
+  expect Head<Int>.new(bad) fails :bad_spacing
+  expect Head<Int>.new(0.0) fails :bad_spacing
+  expect Head<Int>.new(1.0, F64.nan()) fails :bad_angle
+  expect Head<Int>.new(1.0, tolerance: bad) fails :bad_tolerance
+
+  var head = Head<Int>.new(1.0)
+  expect head.add(0, bad) fails :bad_radius
+  expect head.add(0, 0.0) fails :bad_radius
+  expect head.pattern.placed.is_empty()
+}

@@ -1,0 +1,56 @@
+// The record of what has been placed and what touches what. Both kinds of layout write to one.
+
+import ./surface { Disk, Point, Surface }
+
+pub data Placed<Item: Owned> {
+  item: Item,
+  // Where it is on the surface, and where that is in space.
+  disk: Disk,
+  center: Point,
+}
+
+// Items are numbered from 0, in the order that they were placed.
+pub type Pattern<Item: Owned> {
+  pub readonly surface: Surface,
+  // Two disks touch if the gap between them is no more than this.
+  pub readonly tolerance: F64,
+  pub readonly placed: List<Placed<Item>> = [],
+  // For each item, the numbers of the items that touch it, oldest first.
+  pub readonly neighbors: List<List<Size>> = [],
+  // For each item, the highest rise that it or an older one reaches. This tells a search for
+  // neighbors where to stop.
+  crests: List<F64> = [],
+}
+
+internal fn Pattern.new(surface: Surface, tolerance: F64) -> Pattern<Item> {
+  Pattern { surface, tolerance }
+}
+
+// The numbers of the items that a new disk would touch, oldest first.
+internal fn Pattern.touched_by(self, disk: Disk) -> List<Size> {
+  lowest = disk.rise - disk.radius - @tolerance
+  var touched = List<Size>()
+  for index in reverse 0..@placed.size {
+    if @crests[index] < lowest { break }
+    if touches(@surface, @tolerance, @placed[index].disk, disk) { touched.push(index) }
+  }
+
+  touched.reverse()
+  touched
+}
+
+// `touched` is what `touched_by` returned for this disk.
+internal fn Pattern.add(edit self, take item: Item, disk: Disk, take touched: List<Size>) {
+  for older in touched { @neighbors[older].push(@placed.size) }
+  @neighbors.push(touched)
+
+  top = disk.rise + disk.radius
+  @crests.push(if @crests.last() is some(crest) { max(crest, top) } else { top })
+  @placed.push(Placed { item, disk, center: @surface.point_at(disk.angle, disk.rise) })
+}
+
+// Comparing rises first is much cheaper than measuring the gap.
+fn touches(surface: Surface, tolerance: F64, older: Disk, newer: Disk) -> Bool {
+  older.rise + older.radius >= newer.rise - newer.radius - tolerance
+    and surface.gap(older, newer) <= tolerance
+}
