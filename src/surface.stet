@@ -23,6 +23,9 @@ pub data Disk {
 // A point in space. The surface's axis is the z axis, and its bottom rim is at z = 0.
 pub data Point { x: F64, y: F64, z: F64 }
 
+// A step on the unrolled sheet, as seen by someone who faces up the surface.
+internal data Offset { right: F64, up: F64 }
+
 pub type Surface {
   bottom_radius: F64,
   // How much the radius grows, and how much z does, for each unit of rise.
@@ -83,6 +86,83 @@ internal fn Surface.gap_across(self, a: Disk, b: Disk, sweep: F64) -> F64 {
   sideways_squared = @radius_at(a.rise) * @radius_at(b.rise) * chord * chord
   (climb * climb + sideways_squared).sqrt() - (a.radius + b.radius)
 }
+
+// The space between a disk and itself, around the back of the surface. There's none to measure on a
+// cone so wide that a disk would cover the tip first.
+internal fn Surface.gap_behind(self, disk: Disk) -> F64? {
+  if @flare.abs() >= 0.5 { none } else { @gap_across(disk, disk, tau) }
+}
+
+// Whether a disk lies between the rims without overlapping itself, give or take `slack`.
+internal fn Surface.holds(self, disk: Disk, slack: F64) -> Bool {
+  if @gap_behind(disk) is some(gap) and gap < -slack { return false }
+  disk.rise - disk.radius >= -slack and disk.rise + disk.radius <= @length + slack
+}
+
+// The lowest rise at which an empty surface holds a disk, or none if it can't hold one. The disk is
+// on the bottom rim, unless it has to move up a widening cone to fit around it.
+internal fn Surface.floor_for(self, radius: F64, slack: F64) -> F64? {
+  if @holds(Disk { angle: 0.0, rise: radius, radius }, slack) { return radius }
+  if @flare <= 0.0 { return none }
+  rise = (2.0 * radius / @chord(tau) - @bottom_radius) / @flare
+  if @holds(Disk { angle: 0.0, rise, radius }, slack) { rise } else { none }
+}
+
+// The step from one center to another, whose angles say how far to go around.
+internal fn Surface.offset(self, from: Disk, to: Disk) -> Offset {
+  sweep = to.angle - from.angle
+  climb = to.rise - from.rise
+  radius = @radius_at(to.rise)
+  if @flare == 0.0 { return Offset { right: radius * sweep, up: climb } }
+
+  half_turn = @flare * sweep / 2.0
+  sine = half_turn.sin()
+  chord = 2.0 * radius * sine / @flare
+  Offset { right: chord * half_turn.cos(), up: climb - chord * sine }
+}
+
+// The rise that a step from a disk's center leads to.
+internal fn Surface.rise_after(self, from: Disk, step: Offset) -> F64 {
+  if @flare == 0.0 { return from.rise + step.up }
+
+  before = @radius_at(from.rise)
+  along = before + @flare * step.up
+  across = @flare * step.right
+  after = (along * along + across * across).sqrt()
+  length_squared = step.right * step.right + step.up * step.up
+  from.rise + (2.0 * before * step.up + @flare * length_squared) / (before + after)
+}
+
+// The angle that a step from a disk's center leads to.
+internal fn Surface.angle_after(self, from: Disk, step: Offset) -> F64 {
+  radius = @radius_at(from.rise)
+  if @flare == 0.0 { return from.angle + step.right / radius }
+  from.angle + (@flare * step.right).atan2(radius + @flare * step.up) / @flare
+}
+
+// How far around from a disk a point at `rise` is, if it's `distance` from the disk's center. It's
+// none if the two rises are too far apart, and as far as possible if no point is that distant.
+internal fn Surface.sweep_to(self, from: Disk, rise: F64, distance: F64) -> F64? {
+  climb = (rise - from.rise).abs()
+  if climb >= distance { return none }
+
+  sideways_squared = (distance - climb) * (distance + climb)
+  chord = (sideways_squared / (@radius_at(from.rise) * @radius_at(rise))).sqrt()
+  if @flare == 0.0 { return chord }
+  2.0 * min(@flare.abs() * chord / 2.0, 1.0).asin() / @flare.abs()
+}
+
+// At least the largest sweep from a center at `rise` to any point within `distance` of it, but no
+// more than a full turn.
+internal fn Surface.widest_sweep(self, rise: F64, distance: F64) -> F64 {
+  narrowest = @radius_at(rise) - @flare.abs() * distance
+  if narrowest * tau <= distance { tau } else { distance / narrowest }
+}
+
+internal fn Surface.widest_radius(self) -> F64 { max(@bottom_radius, @radius_at(@length)) }
+
+// A generous bound on how far rounding can move a point or change a gap.
+internal fn Surface.rounding(self) -> F64 { 1e-14 * max(tau * @widest_radius(), @length) }
 
 // The distance between two points `sweep` radians apart, where the surface's radius is 1. Once they
 // are half a circle apart on the unrolled sheet, the shortest path goes through the tip.

@@ -40,3 +40,31 @@ test "a cone that's nearly a cylinder loses no precision" {
   cone = Surface.cone(10.0, 10.0 + 1e-13, 100.0)
   expect cone.gap(dot(0.0, 1.0), dot(0.3, 5.0)).is_near(5.0, 1e-12)
 }
+
+test "a step to another center leads there, and is as long as the gap" {
+  surface = Surface.cone(4.0, each(0.0, 3.0, 4.0, 4.0 + 1e-13, 9.0), each(0.5, 20.0))
+  from = dot(1.0, 0.2)
+  to = dot(each(-2.0, 0.9, 1.0, 3.5), each(0.1, 0.4))
+  step = surface.offset(from, to)
+  distance = step.right.hypot(step.up)
+  expect surface.angle_after(from, step).is_near(to.angle, 1e-12)
+  expect surface.rise_after(from, step).is_near(to.rise, 1e-12)
+  expect surface.gap(from, to).is_near(distance, 1e-12)
+
+  sweep = (to.angle - from.angle).abs()
+  expect (surface.sweep_to(from, to.rise, distance) else 0.0).is_near(sweep, 1e-7)
+  expect surface.widest_sweep(from.rise, distance) >= sweep - 1e-12
+}
+
+test "a disk's floor is the rim, or where it first fits around a widening cone" {
+  expect Surface.cylinder(1.0, 100.0).floor_for(pi, 1e-9) == pi
+  expect Surface.cylinder(1.0, 100.0).floor_for(3.2, 1e-9) is none
+  expect Surface.cylinder(1.0, 3.0).floor_for(2.0, 1e-9) is none
+  expect Surface.cone(1.0, 0.0, 100.0).floor_for(3.1, 1e-9) is none
+  expect Surface.cone(0.0, 10.0, 1.0).floor_for(2.0, 1e-9) == 2.0
+
+  // This unrolls to 60 degrees, where a disk fits at twice its radius from the tip.
+  sharp = Surface.cone(0.0, 10.0, 3500.0.sqrt())
+  expect sharp.floor_for(2.0, 1e-9) is some(rise) and rise.is_near(4.0, 1e-12)
+  expect sharp.floor_for(21.0, 1e-9) is none
+}
