@@ -1,0 +1,125 @@
+// The front is the upper edge of a stack: a ring of disks around the surface, each touching the
+// next. Until the bottom rim is covered, stretches of bare rim stand in for some of those contacts.
+//
+// It's read as an endless chain from left to right. Any Int is a position in it, and position
+// `size` is the disk at position 0 again, one turn further around.
+
+import math { tau }
+import ./surface { Disk, Surface, shorter_way }
+
+type Stop {
+  item: Size,
+  disk: Disk,
+  // How many full turns to add to the disk's angle. Keeping these apart stops rounding errors from
+  // building up.
+  turns: Int,
+  is_followed_by_rim: Bool,
+}
+
+internal type Front { stops: List<Stop> = [] }
+
+// What supports one side of a new disk. The position is that of the last stop on that side that
+// stays in the front. The new disk touches that stop, or else the bare rim beside it.
+type Support { position: Int, is_rim: Bool }
+
+internal fn Front.new() -> Front { Front {} }
+
+internal fn Front.size(self) -> Size { @stops.size }
+
+// The disk at a position, with its turns added to its angle.
+internal fn Front.disk_at(self, position: Int) -> Disk {
+  stop = @stop_at(position)
+  Disk { ..stop.disk, angle: stop.disk.angle + F64(stop.turns) * tau }
+}
+
+internal fn Front.has_rim_after(self, position: Int) -> Bool {
+  @stop_at(position).is_followed_by_rim
+}
+
+fn Front.stop_at(self, position: Int) -> Stop {
+  if 0 <= position < @stops.size { return @stops[position] }
+  stop = @stops[position.floor_mod(@stops.size)]
+  Stop { ..stop, turns: stop.turns + position.floor_div(@stops.size) }
+}
+
+// Adds a disk that rests on the front, in place of all that lies between its outermost supports.
+// `touched` has the numbers of the items that it touches.
+internal fn Front.add(
+  edit self,
+  surface: Surface,
+  tolerance: F64,
+  item: Size,
+  disk: Disk,
+  touched: [Size],
+) {
+  is_ring = surface.gap_behind(disk) is some(gap) and gap <= tolerance
+  if is_ring or @stops.is_empty() {
+    @stops = [Stop { item, disk, turns: 0, is_followed_by_rim: not is_ring }]
+    return
+  }
+
+  contacts = @contacts(surface, tolerance, disk, touched)
+  var left = Support {
+    position: contacts.min() else panic("a disk rests on the front"),
+    is_rim: false,
+  }
+
+  var right = Support {
+    position: contacts.max() else panic("a disk rests on the front"),
+    is_rim: false,
+  }
+
+  if disk.rise - disk.radius <= tolerance and @rim_under(disk) is some(before) {
+    if before < left.position { left = Support { position: before, is_rim: true } }
+    if before >= right.position { right = Support { position: before + 1, is_rim: true } }
+  }
+
+  var stops: List<Stop> = [Stop { item, disk, turns: 0, is_followed_by_rim: right.is_rim }]
+  last = left.position + @stops.size
+  for position in right.position..last { stops.push(@stop_at(position)) }
+  stops.push(Stop { ..@stop_at(last), is_followed_by_rim: left.is_rim })
+  @stops = stops
+}
+
+// The positions at which a disk touches the front. On a thin surface, it can touch one item twice,
+// once each way around.
+fn Front.contacts(
+  self,
+  surface: Surface,
+  tolerance: F64,
+  disk: Disk,
+  touched: [Size],
+) -> List<Int> {
+  var positions = List<Int>()
+  for index, stop in @stops {
+    if not touched.has(stop.item) { continue }
+
+    sweep = shorter_way(stop.disk.angle - disk.angle)
+    nearest = index + @stops.size * whole_turns(disk.angle + sweep - @disk_at(index).angle)
+    positions.push(nearest)
+
+    is_to_the_right = sweep > 0.0
+    if surface.gap_across(stop.disk, disk, tau - sweep.abs()) <= tolerance {
+      positions.push(if is_to_the_right { nearest - @stops.size } else { nearest + @stops.size })
+    }
+  }
+
+  positions
+}
+
+// The position of the stop before the stretch of bare rim that's straight below a disk.
+fn Front.rim_under(self, disk: Disk) -> Int? {
+  for index, stop in @stops {
+    if not stop.is_followed_by_rim { continue }
+
+    ahead = disk.angle - @disk_at(index).angle
+    position = index + @stops.size * whole_turns(ahead - ahead.floor_mod(tau))
+    if disk.angle < @disk_at(position + 1).angle { return position }
+  }
+
+  none
+}
+
+fn whole_turns(angle: F64) -> Int {
+  (angle / tau).round().to_int() else panic("a placed disk's angle is finite")
+}
