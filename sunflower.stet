@@ -5,12 +5,18 @@ pub module
 
 import ./src/head
 import ./src/pattern
+import ./src/stack
 import ./src/surface
 
 pub type Surface = surface.Surface
 pub type BadSurface = surface.BadSurface
 pub type Disk = surface.Disk
 pub type Point = surface.Point
+
+// Stacking on a cylinder or a cone.
+pub type Stack<Item: Owned> = stack.Stack<Item>
+pub type BadTolerance = stack.BadTolerance
+pub type StackError = stack.StackError
 
 // The fixed-angle layout on a flat disk.
 pub type Head<Item: Owned> = head.Head<Item>

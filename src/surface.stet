@@ -121,6 +121,13 @@ internal fn Surface.offset(self, from: Disk, to: Disk) -> Offset {
   Offset { right: chord * half_turn.cos(), up: climb - chord * sine }
 }
 
+// A step in the direction of a disk that `from` touches. Two that touch at a tip can measure a
+// little over half a circle apart, which mustn't put one on the wrong side of the other.
+internal fn Surface.heading(self, from: Disk, to: Disk) -> Offset {
+  step = @offset(from, to)
+  Offset { ..step, right: step.right.copysign(to.angle - from.angle) }
+}
+
 // The rise that a step from a disk's center leads to.
 internal fn Surface.rise_after(self, from: Disk, step: Offset) -> F64 {
   if @flare == 0.0 { return from.rise + step.up }

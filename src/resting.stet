@@ -1,0 +1,211 @@
+// Finds where the next disk of a stack goes.
+//
+// A disk that can get no lower touches two things: two disks of the front, or one and the floor.
+// So the search takes each disk of the front as an anchor, and tries it with the floor and with
+// each disk to its right that's close enough.
+
+import math { tau }
+import ./front { Front }
+import ./surface { Disk, Offset, Surface }
+
+// The angles within which the new disk might meet one disk of the front. The front can overhang, so
+// `left` and `right` aren't in order along it, but the other two are.
+type Reach { left: F64, right: F64, leftmost_from_here: F64, rightmost_up_to_here: F64 }
+
+// A disk of the front, and the positions of those that a disk touching it might meet.
+type Anchor { position: Int, disk: Disk, first: Int, last: Int, back: Offset, forward: Offset }
+
+type Search {
+  surface: Surface,
+  front: read Front,
+  radius: F64,
+  tolerance: F64,
+  // The overlap that a place may have. It's short of the tolerance, to leave room for rounding.
+  slack: F64,
+  places: List<Disk> = [],
+  lowest: F64 = F64.infinity(),
+}
+
+// The lowest resting place on the front for a disk, or none if the surface has no room for it.
+internal fn resting_place(surface: Surface, front: Front, radius: F64, tolerance: F64) -> Disk? {
+  slack = tolerance - surface.rounding()
+  floor = try surface.floor_for(radius, slack)
+  if is_all_below(front, floor, radius) { return Disk { angle: 0.0, rise: floor, radius } }
+
+  var search = Search { surface, front, radius, tolerance, slack }
+  reaches = search.reaches()
+  for position in 0..front.size() {
+    anchor = search.anchor_at(position, reaches)
+    search.try_floor(anchor, floor)
+    for other in position + 1..=min(anchor.last, position + front.size()) {
+      search.try_pair(anchor, front.disk_at(other))
+    }
+  }
+
+  settle_tie(surface, search.places, tolerance)
+}
+
+// Places within the tolerance of the lowest are tied, and the smallest angle wins.
+fn settle_tie(surface: Surface, places: [Disk], tolerance: F64) -> Disk? {
+  lowest = try places.min_by(place => place.rise)
+  tied = places.filter(place => place.rise <= lowest.rise + tolerance)
+  try tied.min_by(place => tie_angle(surface, place, tolerance))
+}
+
+// Rounding can turn an angle of 0 into nearly a full turn, which mustn't make it lose a tie.
+fn tie_angle(surface: Surface, place: Disk, tolerance: F64) -> F64 {
+  is_at_seam = (tau - place.angle) * surface.radius_at(place.rise) <= tolerance
+  if is_at_seam { place.angle - tau } else { place.angle }
+}
+
+// Whether the whole floor is free, so that there's nothing to rest against.
+fn is_all_below(front: Front, floor: F64, radius: F64) -> Bool {
+  for position in 0..front.size() {
+    disk = front.disk_at(position)
+    if floor - disk.rise < disk.radius + radius { return false }
+  }
+
+  true
+}
+
+fn Search.reaches(self) -> List<Reach> {
+  var reaches = List.filled_by(@front.size(), position => {
+    disk = @front.disk_at(position)
+    sweep = @surface.widest_sweep(disk.rise, disk.radius + @radius + @tolerance)
+    (left, right) = (disk.angle - sweep, disk.angle + sweep)
+    Reach { left, right, leftmost_from_here: left, rightmost_up_to_here: right }
+  })
+
+  // Each running limit starts from the neighboring turn of the chain.
+  var leftmost = F64.infinity(), rightmost = -F64.infinity()
+  for reach in reaches {
+    leftmost = min(leftmost, reach.left + tau)
+    rightmost = max(rightmost, reach.right - tau)
+  }
+
+  for edit reach in reaches {
+    rightmost = max(rightmost, reach.right)
+    reach.rightmost_up_to_here = rightmost
+  }
+
+  for position in reverse 0..reaches.size {
+    leftmost = min(leftmost, reaches[position].left)
+    reaches[position].leftmost_from_here = leftmost
+  }
+
+  reaches
+}
+
+fn reach_at(reaches: [Reach], position: Int) -> Reach {
+  if 0 <= position < reaches.size { return reaches[position] }
+  reach = reaches[position.floor_mod(reaches.size)]
+  shift = F64(position.floor_div(reaches.size)) * tau
+  Reach {
+    left: reach.left + shift,
+    right: reach.right + shift,
+    leftmost_from_here: reach.leftmost_from_here + shift,
+    rightmost_up_to_here: reach.rightmost_up_to_here + shift,
+  }
+}
+
+fn Search.anchor_at(self, position: Size, reaches: [Reach]) -> Anchor {
+  reach = reaches[position]
+  var first: Int = position, last: Int = position
+  while reach_at(reaches, first - 1).rightmost_up_to_here >= reach.left { first -= 1 }
+  while reach_at(reaches, last + 1).leftmost_from_here <= reach.right { last += 1 }
+
+  disk = @front.disk_at(position)
+  down = Offset { right: 0.0, up: -1.0 }
+  back = if @front.has_rim_after(position - 1) {
+    down
+  } else {
+    @surface.heading(disk, @front.disk_at(position - 1))
+  }
+
+  forward = if @front.has_rim_after(position) {
+    down
+  } else {
+    @surface.heading(disk, @front.disk_at(position + 1))
+  }
+
+  Anchor { position, disk, first, last, back, forward }
+}
+
+// Tries the floor on both sides of the anchor.
+fn Search.try_floor(edit self, anchor: Anchor, floor: F64) {
+  sweep = @surface.sweep_to(anchor.disk, floor, anchor.disk.radius + @radius) else return
+  for angle in [anchor.disk.angle + sweep, anchor.disk.angle - sweep] {
+    place = Disk { angle, rise: floor, radius: @radius }
+    if anchor.faces(@surface.heading(anchor.disk, place)) { @keep_if_free(anchor, place) }
+  }
+}
+
+// Tries the two places that touch both the anchor and another disk. The one underneath can be open
+// if the front overhangs.
+fn Search.try_pair(edit self, anchor: Anchor, other: Disk) {
+  toward = @surface.offset(anchor.disk, other)
+  steps = corners(toward, anchor.disk.radius + @radius, other.radius + @radius) else return
+  for step in steps {
+    if not anchor.faces(step) { continue }
+    rise = @surface.rise_after(anchor.disk, step)
+    if rise > @lowest + @tolerance { continue }
+
+    // Near a tip, the unrolled sheet can show a contact that the cone doesn't have.
+    place = Disk { angle: @surface.angle_after(anchor.disk, step), rise, radius: @radius }
+    if @surface.gap_across(place, other, other.angle - place.angle) <= @slack {
+      @keep_if_free(anchor, place)
+    }
+  }
+}
+
+// The two points that are `near` from the origin and `far` from the end of `toward`.
+fn corners(toward: Offset, near: F64, far: F64) -> [Offset; 2]? {
+  distance = (toward.right * toward.right + toward.up * toward.up).sqrt()
+  if distance >= near + far or distance <= (near - far).abs() { return none }
+
+  // This form of Heron's formula stays accurate when one side is much shorter than the others.
+  var sides = [distance, near, far]
+  sides.sort()
+  [short, middle, long] = sides
+  area = (
+    (long + (middle + short)) * (short - (long - middle)) * (short + (long - middle))
+      * (long + (middle - short))
+  ).sqrt() / 4.0
+  across = 2.0 * area / distance
+  along = (distance + (near - far) * (near + far) / distance) / 2.0
+  (right, up) = (toward.right / distance, toward.up / distance)
+  [
+    Offset { right: along * right - across * up, up: along * up + across * right },
+    Offset { right: along * right + across * up, up: along * up - across * right },
+  ]
+}
+
+// Whether a step from the anchor leaves it on the upper side of the front. A free place that
+// touches the anchor can't be across any contact from it, so this rules out every closed hole.
+fn Anchor.faces(self, step: Offset) -> Bool {
+  is_past_forward = cross(@forward, step) >= 0.0
+  is_before_back = cross(step, @back) >= 0.0
+  is_notch = cross(@forward, @back) > 0.0
+  if is_notch { is_past_forward and is_before_back } else { is_past_forward or is_before_back }
+}
+
+// This is positive if `b` points counterclockwise from `a`.
+fn cross(a: Offset, b: Offset) -> F64 { a.right * b.up - a.up * b.right }
+
+fn Search.keep_if_free(edit self, anchor: Anchor, place: Disk) {
+  if not @surface.holds(place, @slack) { return }
+
+  // The disks beside the anchor are the likeliest to be in the way, so this works outward.
+  for away in 0..=max(anchor.last - anchor.position, anchor.position - anchor.first) {
+    if @overlaps(place, anchor.position + away) { return }
+    if @overlaps(place, anchor.position - away) { return }
+  }
+
+  @places.push(Disk { ..place, angle: place.angle.floor_mod(tau) })
+  @lowest = min(@lowest, place.rise)
+}
+
+fn Search.overlaps(self, place: Disk, position: Int) -> Bool {
+  disk = @front.disk_at(position)
+  @surface.gap_across(disk, place, place.angle - disk.angle) < -@slack
+}

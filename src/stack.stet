@@ -1,0 +1,58 @@
+// Stacks disks on a cylinder or a cone, each in the lowest gap that's open to it.
+
+import ./front { Front }
+import ./pattern { Pattern }
+import ./resting { resting_place }
+import ./surface { Surface, is_length }
+
+pub type Stack<Item: Owned> { pub readonly pattern: Pattern<Item>, front: Front }
+
+// A tolerance must be finite, and coarse enough that rounding can't use it up.
+pub data BadTolerance { finest: F64 }
+
+BadTolerance is Shown {
+  fn text(self) -> Text {
+    "on this surface, the tolerance must be finite and at least {@finest}"
+  }
+}
+
+// `too_small` holds the smallest radius that the stack's tolerance allows.
+pub type StackError = bad_radius | too_small(F64) | no_room
+
+StackError is Shown {
+  fn text(self) -> Text {
+    match self {
+      :bad_radius => "an item's radius must be from 1e-50 to 1e50"
+      :too_small(smallest) => "an item whose radius is under {smallest} needs a finer tolerance"
+      :no_room => "the surface has no room for this item"
+    }
+  }
+}
+
+// The tolerance is a length. It's how far two disks may overlap, how far apart they may be and
+// still touch, and how close two places' rises have to be for a tie. The default is a billionth of
+// the surface's widest radius, or the finest that's allowed if that's more.
+pub fn Stack.new(surface: Surface, tolerance: F64? = none) -> Stack<Item> fails BadTolerance {
+  finest = 10.0 * surface.rounding()
+  chosen = tolerance else max(1e-9 * surface.widest_radius(), finest)
+  if not (chosen.is_finite() and chosen >= finest) { fail BadTolerance { finest } }
+  Stack { pattern: Pattern.new(surface, chosen), front: Front.new() }
+}
+
+// Places an item, and returns its number. After `:no_room`, a smaller item may still fit.
+pub fn Stack.add(edit self, take item: Item, radius: F64) -> Size fails StackError {
+  (surface, tolerance) = (@pattern.surface, @pattern.tolerance)
+  if not is_length(radius) { fail :bad_radius }
+
+  // Disks that aren't much larger than the tolerance could touch across each other, and the front
+  // would no longer separate above from below.
+  smallest = 10.0 * tolerance
+  if radius < smallest { fail :too_small(smallest) }
+
+  disk = resting_place(surface, @front, radius, tolerance) else fail :no_room
+  index = @pattern.placed.size
+  touched = @pattern.touched_by(disk)
+  @front.add(surface, tolerance, index, disk, touched)
+  @pattern.add(item, disk, touched)
+  index
+}

@@ -1,0 +1,68 @@
+import math { pi, tau }
+
+// A stack on a cylinder that's 10 around.
+fn on_tube(radii: [F64], height: F64 = 100.0, tolerance: F64? = none) -> Stack<Int> {
+  var stack = Stack<Int>.new(Surface.cylinder(10.0 / tau, height), tolerance)
+  for index, radius in radii { _ = stack.add(index, radius) }
+  stack
+}
+
+fn Stack.is_at(self, index: Size, around: F64, rise: F64) -> Bool {
+  disk = @pattern.placed[index].disk
+  (disk.angle * 10.0 / tau).is_near(around, 1e-9) and disk.rise.is_near(rise, 1e-9)
+}
+
+test "the first row fills the rim from angle 0, and the next sits in its notches" {
+  stack = on_tube([1.0; 7])
+  for index in 0..5 { expect stack.is_at(index, 2.0 * F64(index), 1.0) }
+  expect stack.is_at(5, 1.0, 1.0 + 3.0.sqrt()) and stack.is_at(6, 3.0, 1.0 + 3.0.sqrt())
+  expect stack.pattern.neighbors[0] == [1, 4, 5] and stack.pattern.neighbors[6] == [1, 2, 5]
+}
+
+test "a disk takes the widest notch, since that's the lowest" {
+  stack = on_tube([1.5; 4])
+  expect stack.is_at(3, 8.0, 1.5 + 5.0.sqrt())
+}
+
+test "a small disk takes a pocket that's open, but not a hole that's closed" {
+  // The only bare rim that's still open is between 6 and 10.
+  expect on_tube([1.5, 1.5, 1.5, 0.1]).is_at(3, 6.0 + 0.6.sqrt(), 0.1)
+  expect on_tube([1.5, 1.5, 1.5, 1.5, 0.1]).pattern.placed[4].disk.rise > 1.5
+}
+
+test "a disk as wide as the cylinder sits on the one below" {
+  stack = on_tube([5.0; 3])
+  expect stack.is_at(1, 5.0, 5.0 + 75.0.sqrt()) and stack.pattern.neighbors[1] == [0, 2]
+}
+
+test "a row that's too long by less than the tolerance still fits" {
+  expect on_tube([1.0005; 5], tolerance: 0.01).pattern.placed[4].disk.rise == 1.0005
+  expect on_tube([1.0005; 5], tolerance: 0.001).pattern.placed[4].disk.rise > 1.0015
+}
+
+test "an item that doesn't fit is refused, and a smaller one may follow" {
+  var stack = on_tube([1.5; 3], height: 3.0)
+  expect stack.add(3, 1.5) fails :no_room
+  expect stack.add(3, 0.5) == 3
+  expect on_tube([5.1]) fails :no_room
+}
+
+test "a stack can start from a cone's tip" {
+  // This unrolls to 60 degrees. The larger disk only fits around it well above the first.
+  var stack = Stack<Text>.new(Surface.cone(0.0, 10.0, 3500.0.sqrt()))
+  _ = stack.add("small", 1.0)
+  _ = stack.add("large", 10.0)
+  _ = stack.add("small", 1.0)
+  rises = stack.pattern.placed.map(placed => placed.disk.rise)
+  expect rises[0].is_near(2.0, 1e-9) and rises[1].is_near(20.0, 1e-9) and rises[2] > 17.0
+  expect stack.pattern.placed[2].disk.angle.is_near(pi, 1e-6)
+}
+
+test "bad numbers are refused" {
+  bad = each(-1.0, 0.0, F64.infinity(), F64.nan())
+  expect on_tube([bad]) fails :bad_radius
+  expect on_tube([], tolerance: bad) fails BadTolerance { .. }
+  expect on_tube([], tolerance: 1e-14) fails BadTolerance { .. }
+  expect on_tube([2.4], tolerance: 0.25) fails :too_small(_)
+  expect on_tube([2.5], tolerance: 0.25) succeeds
+}
