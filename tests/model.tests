@@ -45,6 +45,13 @@ pub fn Shape.gap(self, a: Disk, b: Disk) -> F64 {
   @sweeps(a, b).map(sweep => @gap_along(a, b, sweep)).min() else panic("one way is straight")
 }
 
+// The rise at which a line straight up the surface passes closest to a disk.
+pub fn Shape.closest_rise(self, disk: Disk, angle: F64) -> F64 {
+  if @top == @bottom { return disk.rise }
+  sweep = (angle - disk.angle + pi).floor_mod(tau) - pi
+  @from_tip(disk.rise) * max((@slope() * sweep).cos(), 0.0) - @from_tip(0.0)
+}
+
 fn Shape.gap_behind(self, disk: Disk) -> F64 {
   if @slope().abs() >= 0.5 { F64.infinity() } else { @gap_along(disk, disk, tau) }
 }

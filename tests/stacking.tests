@@ -63,3 +63,88 @@ test "each item goes where the model puts it, for any sizes" (form: Form, mix: M
   set_time_limit(120s)
   compare_with_model(form, mix, seed)
 }
+
+// The rest of these look for harm, on shapes and tolerances that are too awkward for the model.
+
+table Edge             | bottom: F64 | top: F64          | height: F64 {
+  cylinder             | 10.0 / tau  | 10.0 / tau        | 60.0
+  nearly_cylinder      | 10.0 / tau  | 10.0 / tau + 1e-3 | 60.0
+  half_circle_from_tip | 0.0         | 6.0               | 108.0.sqrt()
+  half_circle_to_tip   | 6.0         | 0.0               | 108.0.sqrt()
+  needle               | 0.0         | 2.0               | 200.0
+  flat_from_center     | 0.0         | 8.0               | 0.0
+  flat_to_center       | 4.0         | 0.0               | 0.0
+  nearly_flat          | 0.0         | 8.0               | 1e-4
+  pinhole              | 1e-9        | 8.0               | 0.0
+}
+
+type Fineness = fine | coarse
+
+fn grow(edge: Edge, mix: Mix, seed: u32, fineness: Fineness, count: Size) -> Stack<Int> {
+  sizes = radii(mix, seed, count)
+  tolerance = if fineness is :fine { 1e-8 } else { (sizes.min() else 1.0) / 10.1 }
+  var stack = Stack<Int>.new(Surface.cone(edge.bottom, edge.top, edge.height), tolerance)
+  for radius in sizes { _ = try_add(edit stack, radius) }
+  stack
+}
+
+fn check_for_harm(edge: Edge, mix: Mix, seed: u32, fineness: Fineness) {
+  shape = Shape { bottom: edge.bottom, top: edge.top, height: edge.height }
+  stack = grow(edge, mix, seed, fineness, 60)
+  (disks, tolerance) = (disks_of(stack), stack.pattern.tolerance)
+  expect not disks.is_empty()
+  for index, disk in disks {
+    expect shape.holds(disk, tolerance) and 0.0 <= disk.angle < tau
+    for other in 0..index {
+      gap = shape.gap(disks[other], disk)
+      expect gap >= -tolerance
+      if not gap.is_near(tolerance, 1e-10) {
+        expect stack.pattern.neighbors[index].has(other) == (gap < tolerance)
+      }
+    }
+
+    // Nothing that's lowered straight down gets further than this disk did.
+    lower = disk.rise - tolerance - 1e-6
+    for tenth in 0..10 {
+      probe = Disk { angle: F64(tenth) * tau / 10.0, rise: lower, radius: disk.radius }
+      expect not shape.holds(probe, 0.0) or is_blocked(shape, disks[..index], probe)
+    }
+  }
+}
+
+// Whether a disk overlaps another where it is, or somewhere on its way down to there.
+fn is_blocked(shape: Shape, disks: [Disk], probe: Disk) -> Bool {
+  disks.find_last_where(disk => {
+    closest = Disk { ..probe, rise: max(probe.rise, shape.closest_rise(disk, probe.angle)) }
+    shape.gap(disk, closest) < 1e-9
+  }) is not none
+}
+
+test "no disk overlaps or passes up a lower place, on every awkward shape" {
+  set_time_limit(120s)
+  check_for_harm(each(Edge.all), each(Mix.all), 1, each(Fineness.all))
+}
+
+test "no disk overlaps or passes up a lower place, for any sizes" (
+  edge: Edge,
+  mix: Mix,
+  seed: u32,
+  fineness: Fineness,
+) {
+  set_time_limit(120s)
+  check_for_harm(edge, mix, seed, fineness)
+}
+
+// A change of units changes all the rounding, so this fails if rounding settles a tie.
+test "the unit of length doesn't change the arrangement" {
+  (form, mix, unit) = (each(Form.all), each(Mix.equal, :two_sizes), each(25.4, 1e-40, 1e40))
+  var plain = Stack<Int>.new(Surface.cone(form.bottom, form.top, form.height))
+  var scaled = Stack<Int>.new(Surface.cone(form.bottom * unit, form.top * unit, form.height * unit))
+  for radius in radii(mix, 1, 60) {
+    (a, b) = (try_add(edit plain, radius), try_add(edit scaled, radius * unit))
+    expect (a is none) == (b is none)
+    if a is some(disk) and b is some(same) { expect disk.rise.is_near(same.rise / unit, 1e-9) }
+  }
+
+  expect plain.pattern.neighbors == scaled.pattern.neighbors
+}
