@@ -3,6 +3,7 @@
 
 pub module
 
+import ./src/counts
 import ./src/head
 import ./src/pattern
 import ./src/stack
@@ -28,3 +29,4 @@ pub const apart = head.apart
 // What a layout returns.
 pub type Pattern<Item: Owned> = pattern.Pattern<Item>
 pub type Placed<Item: Owned> = pattern.Placed<Item>
+pub type Counts = counts.Counts

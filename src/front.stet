@@ -5,6 +5,7 @@
 // `size` is the disk at position 0 again, one turn further around.
 
 import math { tau }
+import ./counts { Counts }
 import ./surface { Disk, Surface, shorter_way }
 
 type Stop {
@@ -40,6 +41,22 @@ fn Front.stop_at(self, position: Int) -> Stop {
   if 0 <= position < @stops.size { return @stops[position] }
   stop = @stops[position.floor_mod(@stops.size)]
   Stop { ..stop, turns: stop.turns + position.floor_div(@stops.size) }
+}
+
+// Every spiral crosses the front once. A step up to the right follows a right spiral, so it goes
+// from one left spiral to the next, and a step down does the opposite. A level step, as in a row of
+// a honeycomb, does both. There are no spirals until the contacts go all the way around.
+internal fn Front.counts(self, tolerance: F64) -> Counts {
+  if @stops.any(stop => stop.is_followed_by_rim) { return Counts { left: 0, right: 0 } }
+
+  var counts = Counts { left: 0, right: 0 }
+  for position, stop in @stops {
+    climb = @stop_at(position + 1).disk.rise - stop.disk.rise
+    if climb >= -tolerance { counts.left += 1 }
+    if climb <= tolerance { counts.right += 1 }
+  }
+
+  counts
 }
 
 // Adds a disk that rests on the front, in place of all that lies between its outermost supports.

@@ -2,8 +2,9 @@
 // one before, and further from the center.
 
 import math { pi, tau }
+import ./counts { Counts }
 import ./pattern { Pattern }
-import ./surface { Disk, Surface, is_length }
+import ./surface { Disk, Surface, is_length, shorter_way }
 
 // About 137.5 degrees.
 pub const golden_angle = pi * (3.0 - 5.0.sqrt())
@@ -12,6 +13,9 @@ pub const golden_angle = pi * (3.0 - 5.0.sqrt())
 // as real seeds are, and the second keeps them all apart.
 pub const pressed = 0.95
 pub const apart = 1.3
+
+// Items whose angles are this close to equal or opposite are on a straight spoke, not a spiral.
+const straight = 1e-9
 
 pub type Head<Item: Owned> {
   // The surface is flat, so an item's rise is its distance from the center.
@@ -54,7 +58,23 @@ pub fn Head.add(edit self, take item: Item, radius: F64) -> Size fails HeadError
   index = @pattern.placed.size
   rise = @spacing * (@area + radius * radius / 2.0).sqrt()
   disk = Disk { angle: (F64(index) * @angle).floor_mod(tau), rise, radius }
-  @pattern.add(item, disk, @pattern.touched_by(disk))
+  touched = @pattern.touched_by(disk)
+
+  // If an item follows the one 13 before it along a spiral, the 12 between are on 12 others.
+  left = if @nearest(disk, touched, -1.0) is some(older) { index - older } else { 0 }
+  right = if @nearest(disk, touched, 1.0) is some(older) { index - older } else { 0 }
+  @pattern.add(item, disk, touched, Counts { left, right })
   @area += radius * radius
   index
+}
+
+// Of the touched items that a new disk is counterclockwise from (for a `direction` of 1) or
+// clockwise from (for -1), the one that it presses hardest.
+fn Head.nearest(self, disk: Disk, touched: [Size], direction: F64) -> Size? {
+  on_side = touched.filter(older => {
+    sweep = direction * shorter_way(F64(@pattern.placed.size - older) * @angle)
+    straight < sweep < pi - straight
+  })
+
+  try on_side.min_by(older => @pattern.surface.gap(@pattern.placed[older].disk, disk))
 }

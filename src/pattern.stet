@@ -1,5 +1,6 @@
 // The record of what has been placed and what touches what. Both kinds of layout write to one.
 
+import ./counts { Counts }
 import ./surface { Disk, Point, Surface }
 
 pub data Placed<Item: Owned> {
@@ -7,6 +8,8 @@ pub data Placed<Item: Owned> {
   // Where it is on the surface, and where that is in space.
   disk: Disk,
   center: Point,
+  // The spirals that there were at the growing edge, just after it was placed.
+  counts: Counts,
 }
 
 // Items are numbered from 0, in the order that they were placed.
@@ -26,6 +29,9 @@ internal fn Pattern.new(surface: Surface, tolerance: F64) -> Pattern<Item> {
   Pattern { surface, tolerance }
 }
 
+// The spirals at the growing edge.
+pub fn Pattern.counts(self) -> Counts { @placed.last()?.counts else Counts { left: 0, right: 0 } }
+
 // The numbers of the items that a new disk would touch, oldest first.
 internal fn Pattern.touched_by(self, disk: Disk) -> List<Size> {
   lowest = disk.rise - disk.radius - @tolerance
@@ -40,13 +46,19 @@ internal fn Pattern.touched_by(self, disk: Disk) -> List<Size> {
 }
 
 // `touched` is what `touched_by` returned for this disk.
-internal fn Pattern.add(edit self, take item: Item, disk: Disk, take touched: List<Size>) {
+internal fn Pattern.add(
+  edit self,
+  take item: Item,
+  disk: Disk,
+  take touched: List<Size>,
+  counts: Counts,
+) {
   for older in touched { @neighbors[older].push(@placed.size) }
   @neighbors.push(touched)
 
   top = disk.rise + disk.radius
   @crests.push(if @crests.last() is some(crest) { max(crest, top) } else { top })
-  @placed.push(Placed { item, disk, center: @surface.point_at(disk.angle, disk.rise) })
+  @placed.push(Placed { item, disk, center: @surface.point_at(disk.angle, disk.rise), counts })
 }
 
 // Comparing rises first is much cheaper than measuring the gap.

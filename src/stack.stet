@@ -53,6 +53,6 @@ pub fn Stack.add(edit self, take item: Item, radius: F64) -> Size fails StackErr
   index = @pattern.placed.size
   touched = @pattern.touched_by(disk)
   @front.add(surface, tolerance, index, disk, touched)
-  @pattern.add(item, disk, touched)
+  @pattern.add(item, disk, touched, @front.counts(tolerance))
   index
 }

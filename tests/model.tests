@@ -173,3 +173,13 @@ pub fn Shape.next_place(self, all: [Disk], radius: F64) -> Disk? {
   tied = open.filter(place => place.rise <= lowest + fuzz)
   try tied.min_by(place => (place.angle + fuzz).floor_mod(tau))
 }
+
+// The numbers of left and right spirals, from a walk along the contacts at the top of a stack.
+pub fn Shape.count_spirals(self, all: [Disk]) -> (Int, Int) {
+  disks = @uncovered(all)
+  highest = disks.find_max_by(disk => disk.rise) else return (0, 0)
+  edge = @walk(disks, highest, pi / 2.0)
+  if edge.any(link => link.is_rim) { return (0, 0) }
+  climbs = edge.map(link => disks[link.to].rise - disks[link.from].rise)
+  (climbs.count(climb => climb > -fuzz), climbs.count(climb => climb < fuzz))
+}

@@ -51,15 +51,18 @@ fn compare_with_model(form: Form, mix: Mix, seed: u32) {
       expect disk.radius == radius and disk.rise.is_near(place.rise, 1e-8)
       expect (disk.angle - place.angle + pi).floor_mod(tau).is_near(pi, 1e-6)
     }
+
+    counts = stack.pattern.counts()
+    expect (counts.left, counts.right) == shape.count_spirals(disks_of(stack))
   }
 }
 
-test "each item goes where the model puts it, for every form and mix" {
+test "places and counts agree with the model, for every form and mix" {
   set_time_limit(120s)
   compare_with_model(each(Form.all), each(Mix.all), 1)
 }
 
-test "each item goes where the model puts it, for any sizes" (form: Form, mix: Mix, seed: u32) {
+test "places and counts agree with the model, for any sizes" (form: Form, mix: Mix, seed: u32) {
   set_time_limit(120s)
   compare_with_model(form, mix, seed)
 }

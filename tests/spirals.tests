@@ -1,0 +1,58 @@
+import math { pi, tau }
+import ../sunflower { Counts, Head, Pattern, Stack, Surface, apart, golden_angle, pressed }
+
+fn stacked(surface: Surface, count: Size, radius_of: fn(Int) -> F64) -> Pattern<Int> {
+  var stack = Stack<Int>.new(surface)
+  for index in 0..count { _ = stack.add(index, radius_of(index)) }
+  stack.pattern
+}
+
+fn shrinking(count: Size) -> Pattern<Int> {
+  stacked(Surface.cylinder(1.0, 1000.0), count, index => 2.0 * 0.997.powi(index))
+}
+
+fn head(count: Size, spacing: F64, angle: F64 = golden_angle) -> Pattern<Int> {
+  var seeds = Head<Int>.new(spacing, angle)
+  for index in 0..count { _ = seeds.add(index, 1.0) }
+  seeds.pattern
+}
+
+test "there are no spirals until the contacts go all the way around" {
+  expect shrinking(0).counts() == Counts { left: 0, right: 0 }
+  expect shrinking(1).counts() == Counts { left: 0, right: 0 }
+  expect shrinking(2).counts() == Counts { left: 1, right: 1 }
+}
+
+test "a honeycomb that's five around has five spirals each way, even partway through a row" {
+  pattern = stacked(Surface.cylinder(10.0 / tau, 1000.0), 300, _ => 1.0)
+  expect pattern.placed[4..].all(placed => placed.counts == Counts { left: 5, right: 5 })
+}
+
+// In a regular pattern with 8 left spirals, each item follows the one 8 before it on such a spiral.
+test "the counts agree with the numbers and sides of an item's neighbors" {
+  pattern = each(shrinking(750), head(50, pressed), head(300, pressed))
+  last = pattern.placed.size - 1
+  counts = pattern.counts()
+  expect counts.left >= 8 and counts.right >= 8
+  for (step, direction) in [(counts.left, -1.0), (counts.right, 1.0)] {
+    expect pattern.neighbors[last].has(last - step)
+    sweep = pattern.placed[last].disk.angle - pattern.placed[last - step].disk.angle
+    expect direction * sweep.sin() > 0.0
+  }
+}
+
+test "a head at the golden angle has Fibonacci counts, and its mirror image swaps them" {
+  expect head(300, pressed).counts() == Counts { left: 34, right: 55 }
+  expect head(300, pressed, -golden_angle).counts() == Counts { left: 55, right: 34 }
+}
+
+test "a head at the Lucas angle has Lucas counts" {
+  counts = head(300, pressed, tau / (3.0 + (5.0.sqrt() - 1.0) / 2.0)).counts()
+  expect [counts.left, counts.right].sorted() == [29, 47]
+}
+
+test "a head has no spirals where nothing touches, or where it only has straight spokes" {
+  expect head(300, apart).counts() == Counts { left: 0, right: 0 }
+  spokes = head(300, pressed, pi / 2.0)
+  expect spokes.neighbors[299].has(295) and spokes.counts() == Counts { left: 0, right: 0 }
+}
