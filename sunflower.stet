@@ -30,3 +30,5 @@ pub const apart = head.apart
 pub type Pattern<Item: Owned> = pattern.Pattern<Item>
 pub type Placed<Item: Owned> = pattern.Placed<Item>
 pub type Counts = counts.Counts
+pub type Transition = counts.Transition
+pub type Zone = counts.Zone

@@ -3,3 +3,16 @@
 // The number of spirals of each hand. A right spiral goes counterclockwise, as seen from above,
 // as it climbs or moves outward. From outside a cylinder, it climbs to the right.
 pub data Counts { left: Size, right: Size }
+
+// A change in the counts, with the number and the rise of the item that made it.
+pub data Transition { index: Size, rise: F64, before: Counts, after: Counts }
+
+// The items from `first` to `last`, over which the counts stayed the same.
+pub data Zone { first: Size, last: Size, counts: Counts }
+
+// Whether a zone lasted for as many items as it has spirals, which is about one whole row. Shorter
+// ones are passing steps from one family of spirals to the next.
+internal fn Zone.is_settled(self) -> Bool {
+  spirals = @counts.left + @counts.right
+  spirals > 0 and @last - @first + 1 >= spirals
+}

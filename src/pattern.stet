@@ -1,6 +1,6 @@
 // The record of what has been placed and what touches what. Both kinds of layout write to one.
 
-import ./counts { Counts }
+import ./counts { Counts, Transition, Zone }
 import ./surface { Disk, Point, Surface }
 
 pub data Placed<Item: Owned> {
@@ -30,7 +30,38 @@ internal fn Pattern.new(surface: Surface, tolerance: F64) -> Pattern<Item> {
 }
 
 // The spirals at the growing edge.
-pub fn Pattern.counts(self) -> Counts { @placed.last()?.counts else Counts { left: 0, right: 0 } }
+pub fn Pattern.counts(self) -> Counts { @counts_before(@placed.size) }
+
+fn Pattern.counts_before(self, index: Size) -> Counts {
+  if index == 0 { Counts { left: 0, right: 0 } } else { @placed[index - 1].counts }
+}
+
+// Every change in the counts, oldest first.
+pub fn Pattern.transitions(self) -> List<Transition> {
+  var transitions = List<Transition>()
+  for index, placed in @placed {
+    before = @counts_before(index)
+    if placed.counts != before {
+      transitions.push(Transition { index, rise: placed.disk.rise, before, after: placed.counts })
+    }
+  }
+
+  transitions
+}
+
+// The families of spirals that emerged, oldest first. These are the stretches between transitions
+// that lasted for at least as many items as they have spirals.
+pub fn Pattern.zones(self) -> List<Zone> {
+  transitions = @transitions()
+  var zones = List<Zone>()
+  for at, transition in transitions {
+    end = transitions.get(at + 1)?.index else @placed.size
+    zone = Zone { first: transition.index, last: end - 1, counts: transition.after }
+    if zone.is_settled() { zones.push(zone) }
+  }
+
+  zones
+}
 
 // The numbers of the items that a new disk would touch, oldest first.
 internal fn Pattern.touched_by(self, disk: Disk) -> List<Size> {

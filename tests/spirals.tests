@@ -56,3 +56,56 @@ test "a head has no spirals where nothing touches, or where it only has straight
   spokes = head(300, pressed, pi / 2.0)
   expect spokes.neighbors[299].has(295) and spokes.counts() == Counts { left: 0, right: 0 }
 }
+
+// The counts of each zone, with the smaller one first.
+fn families(pattern: Pattern<Int>) -> List<(Int, Int)> {
+  pattern.zones().map(
+    zone => (min(zone.counts.left, zone.counts.right), max(zone.counts.left, zone.counts.right))
+  )
+}
+
+test "slowly shrinking disks climb through the Fibonacci numbers" {
+  expect families(shrinking(1000)) == [(1, 1), (1, 2), (2, 3), (3, 5), (5, 8), (8, 13), (13, 21)]
+}
+
+test "so do equal disks, from the tip of a cone" {
+  pattern = stacked(Surface.cone(0.0, 30.0, 400.0), 1500, _ => 1.0)
+  expect families(pattern).last_items(5) == [(3, 5), (5, 8), (8, 13), (13, 21), (21, 34)]
+}
+
+test "so does a head" {
+  expect families(head(800, pressed)).last_items(4) == [(13, 21), (21, 34), (34, 55), (55, 89)]
+}
+
+test "a stack gains its spirals one at a time" {
+  changes = shrinking(700).transitions().last_items(8)
+  expect changes[0].before == Counts { left: 8, right: 5 }
+  expect changes.map(change => change.after.right) == [6, 7, 8, 9, 10, 11, 12, 13]
+}
+
+test "replaying the transitions gives every item's counts" {
+  pattern = each(shrinking(0), shrinking(1), shrinking(400), head(400, pressed))
+  transitions = pattern.transitions()
+  var counts = Counts { left: 0, right: 0 }, next = 0
+  for index, placed in pattern.placed {
+    if transitions.get(next) is some(change) and change.index == index {
+      expect change.before == counts and change.after != counts and change.rise == placed.disk.rise
+      counts = change.after
+      next += 1
+    }
+
+    expect placed.counts == counts
+  }
+
+  expect next == transitions.size
+}
+
+test "a zone runs from one transition to the next" {
+  pattern = shrinking(400)
+  starts = pattern.transitions().map(change => change.index)
+  expect pattern.zones().last()?.last == 399
+  for zone in pattern.zones() {
+    expect starts.has(zone.first) and (zone.last == 399 or starts.has(zone.last + 1))
+    expect pattern.placed[zone.first..=zone.last].all(placed => placed.counts == zone.counts)
+  }
+}
