@@ -29,6 +29,8 @@ pub const apart = head.apart
 // What a layout returns.
 pub type Pattern<Item: Owned> = pattern.Pattern<Item>
 pub type Placed<Item: Owned> = pattern.Placed<Item>
+pub type Hand = counts.Hand
+pub type Parents = counts.Parents
 pub type Counts = counts.Counts
 pub type Transition = counts.Transition
 pub type Zone = counts.Zone

@@ -1,8 +1,21 @@
 // How many spirals there are, and where that changes.
 
-// The number of spirals of each hand. A right spiral goes counterclockwise, as seen from above,
-// as it climbs or moves outward. From outside a cylinder, it climbs to the right.
+// A right spiral goes counterclockwise, as seen from above, as it climbs or moves outward. From
+// outside a cylinder, it climbs to the right.
+pub type Hand = left | right
+
 pub data Counts { left: Size, right: Size }
+
+// The numbers of the items that come just before one on its left spiral and its right spiral. It
+// touches them both.
+pub data Parents { left: Size?, right: Size? }
+
+internal fn Parents.on(self, hand: Hand) -> Size? {
+  match hand {
+    :left => @left
+    :right => @right
+  }
+}
 
 // A change in the counts, with the number and the rise of the item that made it.
 pub data Transition { index: Size, rise: F64, before: Counts, after: Counts }

@@ -5,7 +5,7 @@
 // `size` is the disk at position 0 again, one turn further around.
 
 import math { tau }
-import ./counts { Counts }
+import ./counts { Counts, Parents }
 import ./surface { Disk, Surface, shorter_way }
 
 type Stop {
@@ -57,6 +57,26 @@ internal fn Front.counts(self, tolerance: F64) -> Counts {
   }
 
   counts
+}
+
+// The outermost lower disks that a new one touches on each side. Its right spiral comes up from the
+// left.
+internal fn Front.parents(
+  self,
+  surface: Surface,
+  tolerance: F64,
+  disk: Disk,
+  touched: [Size],
+) -> Parents {
+  lower = @contacts(surface, tolerance, disk, touched)
+    .filter(position => { @disk_at(position).rise < disk.rise - tolerance })
+
+  on_left = lower.filter(position => @disk_at(position).angle < disk.angle)
+  on_right = lower.filter(position => @disk_at(position).angle > disk.angle)
+  Parents {
+    left: on_right.max().map(position => @stop_at(position).item),
+    right: on_left.min().map(position => @stop_at(position).item),
+  }
 }
 
 // Adds a disk that rests on the front, in place of all that lies between its outermost supports.

@@ -2,7 +2,7 @@
 // one before, and further from the center.
 
 import math { pi, tau }
-import ./counts { Counts }
+import ./counts { Counts, Parents }
 import ./pattern { Pattern }
 import ./surface { Disk, Surface, is_length, shorter_way }
 
@@ -60,10 +60,9 @@ pub fn Head.add(edit self, take item: Item, radius: F64) -> Size fails HeadError
   disk = Disk { angle: (F64(index) * @angle).floor_mod(tau), rise, radius }
   touched = @pattern.touched_by(disk)
 
-  // If an item follows the one 13 before it along a spiral, the 12 between are on 12 others.
-  left = if @nearest(disk, touched, -1.0) is some(older) { index - older } else { 0 }
-  right = if @nearest(disk, touched, 1.0) is some(older) { index - older } else { 0 }
-  @pattern.add(item, disk, touched, Counts { left, right })
+  parents = Parents { left: @nearest(disk, touched, -1.0), right: @nearest(disk, touched, 1.0) }
+  counts = Counts { left: count_from(parents.left, index), right: count_from(parents.right, index) }
+  @pattern.add(item, disk, touched, parents, counts)
   @area += radius * radius
   index
 }
@@ -77,4 +76,9 @@ fn Head.nearest(self, disk: Disk, touched: [Size], direction: F64) -> Size? {
   })
 
   try on_side.min_by(older => @pattern.surface.gap(@pattern.placed[older].disk, disk))
+}
+
+// If an item follows the one 13 before it along a spiral, the 12 between are on 12 others.
+fn count_from(parent: Size?, index: Size) -> Size {
+  if parent is some(older) { index - older } else { 0 }
 }

@@ -1,6 +1,6 @@
 // The record of what has been placed and what touches what. Both kinds of layout write to one.
 
-import ./counts { Counts, Transition, Zone }
+import ./counts { Counts, Hand, Parents, Transition, Zone }
 import ./surface { Disk, Point, Surface }
 
 pub data Placed<Item: Owned> {
@@ -8,6 +8,7 @@ pub data Placed<Item: Owned> {
   // Where it is on the surface, and where that is in space.
   disk: Disk,
   center: Point,
+  parents: Parents,
   // The spirals that there were at the growing edge, just after it was placed.
   counts: Counts,
 }
@@ -63,6 +64,24 @@ pub fn Pattern.zones(self) -> List<Zone> {
   zones
 }
 
+// The spirals of one hand, each as the numbers of a chain of touching items, oldest first. Where a
+// spiral forks, the item at the fork also starts the new branch.
+pub fn Pattern.spirals(self, hand: Hand) -> List<List<Size>> {
+  var spirals = List<List<Size>>(), ending_at = Map<Size, Size>()
+  for index, placed in @placed {
+    parent = placed.parents.on(hand) else continue
+    if ending_at.swap_remove(parent) is some(spiral) {
+      spirals[spiral].push(index)
+      ending_at[index] = spiral
+    } else {
+      ending_at[index] = spirals.size
+      spirals.push([parent, index])
+    }
+  }
+
+  spirals
+}
+
 // The numbers of the items that a new disk would touch, oldest first.
 internal fn Pattern.touched_by(self, disk: Disk) -> List<Size> {
   lowest = disk.rise - disk.radius - @tolerance
@@ -82,6 +101,7 @@ internal fn Pattern.add(
   take item: Item,
   disk: Disk,
   take touched: List<Size>,
+  parents: Parents,
   counts: Counts,
 ) {
   for older in touched { @neighbors[older].push(@placed.size) }
@@ -89,7 +109,13 @@ internal fn Pattern.add(
 
   top = disk.rise + disk.radius
   @crests.push(if @crests.last() is some(crest) { max(crest, top) } else { top })
-  @placed.push(Placed { item, disk, center: @surface.point_at(disk.angle, disk.rise), counts })
+  @placed.push(Placed {
+    item,
+    disk,
+    center: @surface.point_at(disk.angle, disk.rise),
+    parents,
+    counts,
+  })
 }
 
 // Comparing rises first is much cheaper than measuring the gap.

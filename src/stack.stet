@@ -52,7 +52,8 @@ pub fn Stack.add(edit self, take item: Item, radius: F64) -> Size fails StackErr
   disk = resting_place(surface, @front, radius, tolerance) else fail :no_room
   index = @pattern.placed.size
   touched = @pattern.touched_by(disk)
+  parents = @front.parents(surface, tolerance, disk, touched)
   @front.add(surface, tolerance, index, disk, touched)
-  @pattern.add(item, disk, touched, @front.counts(tolerance))
+  @pattern.add(item, disk, touched, parents, @front.counts(tolerance))
   index
 }

@@ -1,5 +1,5 @@
 import math { pi, tau }
-import ../sunflower { Counts, Head, Pattern, Stack, Surface, apart, golden_angle, pressed }
+import ../sunflower { Counts, Hand, Head, Pattern, Stack, Surface, apart, golden_angle, pressed }
 
 fn stacked(surface: Surface, count: Size, radius_of: fn(Int) -> F64) -> Pattern<Int> {
   var stack = Stack<Int>.new(surface)
@@ -108,4 +108,35 @@ test "a zone runs from one transition to the next" {
     expect starts.has(zone.first) and (zone.last == 399 or starts.has(zone.last + 1))
     expect pattern.placed[zone.first..=zone.last].all(placed => placed.counts == zone.counts)
   }
+}
+
+test "as many spirals cross a settled zone as were counted, and each is a chain of contacts" {
+  pattern = each(
+    shrinking(750),
+    head(300, pressed),
+    stacked(Surface.cylinder(10.0 / tau, 1000.0), 60, _ => 1.0),
+  )
+  counts = pattern.counts()
+  cut = pattern.placed.size - counts.left - counts.right
+  for (hand, count, direction) in [
+    (Hand.left, counts.left, -1.0),
+    (Hand.right, counts.right, 1.0),
+  ] {
+    spirals = pattern.spirals(hand)
+    expect spirals.count(spiral => spiral[0] < cut <= spiral[spiral.size - 1]) == count
+    for spiral in spirals {
+      for at in 1..spiral.size {
+        (from, to) = (pattern.placed[spiral[at - 1]].disk, pattern.placed[spiral[at]].disk)
+        expect pattern.neighbors[spiral[at]].has(spiral[at - 1]) and to.rise > from.rise
+
+        // The first few disks are exactly half a turn apart, and touch both ways around.
+        expect 0.0 < (direction * (to.angle - from.angle)).floor_mod(tau) <= pi + 1e-9
+      }
+    }
+  }
+}
+
+test "the spirals of a honeycomb skip its level contacts" {
+  pattern = stacked(Surface.cylinder(10.0 / tau, 1000.0), 15, _ => 1.0)
+  expect pattern.spirals(:right)[0] == [0, 5, 11] and pattern.spirals(:left)[0] == [1, 5, 10]
 }
