@@ -23,9 +23,9 @@ pub data Transition { index: Size, rise: F64, before: Counts, after: Counts }
 // The items from `first` to `last`, over which the counts stayed the same.
 pub data Zone { first: Size, last: Size, counts: Counts }
 
-// Whether a zone lasted for as many items as it has spirals, which is about one whole row. Shorter
+// Whether a zone lasted for more items than it has spirals, which is about one whole row. Shorter
 // ones are passing steps from one family of spirals to the next.
 internal fn Zone.is_settled(self) -> Bool {
   spirals = @counts.left + @counts.right
-  spirals > 0 and @last - @first + 1 >= spirals
+  spirals > 0 and @last - @first + 1 > spirals
 }

@@ -51,7 +51,7 @@ pub fn Pattern.transitions(self) -> List<Transition> {
 }
 
 // The families of spirals that emerged, oldest first. These are the stretches between transitions
-// that lasted for at least as many items as they have spirals.
+// that lasted for more items than they have spirals.
 pub fn Pattern.zones(self) -> List<Zone> {
   transitions = @transitions()
   var zones = List<Zone>()

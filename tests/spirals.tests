@@ -140,3 +140,7 @@ test "the spirals of a honeycomb skip its level contacts" {
   pattern = stacked(Surface.cylinder(10.0 / tau, 1000.0), 15, _ => 1.0)
   expect pattern.spirals(:right)[0] == [0, 5, 11] and pattern.spirals(:left)[0] == [1, 5, 10]
 }
+
+test "one contact near a head's center isn't a family" {
+  expect head(400, pressed).zones().map(zone => zone.counts.left) == [13, 34, 34]
+}
