@@ -51,6 +51,19 @@ pub fn Head.new(spacing: F64, angle: F64 = golden_angle, tolerance: F64 = 0.0) -
 
 // Places an item, and returns its number.
 pub fn Head.add(edit self, take item: Item, radius: F64) -> Size fails HeadError {
+  claim fails == not is_length(radius)
+  claim if fails { identical(self, old self) }
+  claim if succeeds {
+    result == old @pattern.placed.size and @pattern.extends(old @pattern, old item, radius)
+  }
+
+  // A count is always the step back to an item that this one touches.
+  claim if succeeds {
+    every count in [@pattern.counts().left, @pattern.counts().right] {
+      count == 0 or (count <= result and @pattern.neighbors[result].has(result - count))
+    }
+  }
+
   if not is_length(radius) { fail :bad_radius }
 
   // Each item has a ring whose area is in proportion to its own, and is centered halfway through

@@ -25,6 +25,22 @@ pub type Pattern<Item: Owned> {
   // neighbors where to stop.
   crests: List<F64> = [],
 }
+  claim @neighbors.size == @placed.size and @crests.size == @placed.size
+  claim every newer in 0..@placed.size {
+    every older in 0..=newer { not (top_of(@placed[older].disk) > @crests[newer]) }
+  }
+
+  // Two items are each other's neighbors exactly when they touch, and there are no others.
+  claim every newer in 0..@placed.size {
+    every older in 0..newer {
+      is_touching = touches(@surface, @tolerance, @placed[older].disk, @placed[newer].disk)
+      @neighbors[newer].has(older) == is_touching and @neighbors[older].has(newer) == is_touching
+    }
+  }
+
+  claim every index, others in @neighbors {
+    every other in others { other < @placed.size and other != index }
+  }
 
 internal fn Pattern.new(surface: Surface, tolerance: F64) -> Pattern<Item> {
   Pattern { surface, tolerance }
@@ -39,6 +55,22 @@ fn Pattern.counts_before(self, index: Size) -> Counts {
 
 // Every change in the counts, oldest first.
 pub fn Pattern.transitions(self) -> List<Transition> {
+  claim every change in result {
+    change.index < @placed.size
+      and change.before != change.after
+      and change.before == @counts_before(change.index)
+      and change.after == @placed[change.index].counts
+      and identical(change.rise, @placed[change.index].disk.rise)
+  }
+
+  claim every index in 1..@placed.size {
+    if @placed[index].counts != @placed[index - 1].counts {
+      result.any(change => change.index == index)
+    }
+  }
+
+  claim every at in 1..result.size { result[at - 1].index < result[at].index }
+
   var transitions = List<Transition>()
   for index, placed in @placed {
     before = @counts_before(index)
@@ -84,6 +116,8 @@ pub fn Pattern.spirals(self, hand: Hand) -> List<List<Size>> {
 
 // The numbers of the items that a new disk would touch, oldest first.
 internal fn Pattern.touched_by(self, disk: Disk) -> List<Size> {
+  claim @is_all_touched_by(disk, result)
+
   lowest = disk.rise - disk.radius - @tolerance
   var touched = List<Size>()
   for index in reverse 0..@placed.size {
@@ -95,7 +129,23 @@ internal fn Pattern.touched_by(self, disk: Disk) -> List<Size> {
   touched
 }
 
-// `touched` is what `touched_by` returned for this disk.
+internal spec fn Pattern.is_all_touched_by(self, disk: Disk, items: [Size]) -> Bool {
+  (every item in items { item < @placed.size }) and every index in 0..@placed.size {
+    items.has(index) == touches(@surface, @tolerance, @placed[index].disk, disk)
+  }
+}
+
+// Whether this is `before` with one more item, and all the others just as they were.
+pub spec fn Pattern.extends(self, before: Pattern<Item>, item: Item, radius: F64) -> Bool {
+  count = before.placed.size
+  @placed.size == count + 1
+    and identical(@placed[..count], before.placed)
+    and identical(@placed[count].item, item)
+    and identical(@placed[count].disk.radius, radius)
+    and identical(@surface, before.surface)
+    and identical(@tolerance, before.tolerance)
+}
+
 internal fn Pattern.add(
   edit self,
   take item: Item,
@@ -104,11 +154,14 @@ internal fn Pattern.add(
   parents: Parents,
   counts: Counts,
 ) {
-  for older in touched { @neighbors[older].push(@placed.size) }
-  @neighbors.push(touched)
+  proved require @is_all_touched_by(disk, touched)
+  claim @extends(old self, old item, disk.radius)
+  claim identical(@placed[old @placed.size].disk, disk)
 
-  top = disk.rise + disk.radius
-  @crests.push(if @crests.last() is some(crest) { max(crest, top) } else { top })
+  join(edit @neighbors, touched)
+
+  top = top_of(disk)
+  @crests.push(if @crests.last() is some(crest) and not (top > crest) { crest } else { top })
   @placed.push(Placed {
     item,
     disk,
@@ -118,8 +171,35 @@ internal fn Pattern.add(
   })
 }
 
+// Adds a list of neighbors for a new item, and adds that item to each of theirs.
+fn join(edit neighbors: List<List<Size>>, take touched: List<Size>) {
+  require every older in touched { older < neighbors.size }
+  claim neighbors.size == old neighbors.size + 1 and neighbors[old neighbors.size] == old touched
+  claim every index, before in old neighbors {
+    every other: Size {
+      neighbors[index].has(other)
+        == (before.has(other) or (other == old neighbors.size and (old touched).has(index)))
+    }
+  }
+
+  for at, older in touched {
+    invariant neighbors.size == old neighbors.size
+    invariant every index, before in old neighbors {
+      every other: Size {
+        neighbors[index].has(other)
+          == (before.has(other) or (other == neighbors.size and touched[..at].has(index)))
+      }
+    }
+
+    neighbors[older].push(neighbors.size)
+  }
+
+  neighbors.push(touched)
+}
+
+fn top_of(disk: Disk) -> F64 { disk.rise + disk.radius }
+
 // Comparing rises first is much cheaper than measuring the gap.
-fn touches(surface: Surface, tolerance: F64, older: Disk, newer: Disk) -> Bool {
-  older.rise + older.radius >= newer.rise - newer.radius - tolerance
-    and surface.gap(older, newer) <= tolerance
+internal fn touches(surface: Surface, tolerance: F64, older: Disk, newer: Disk) -> Bool {
+  top_of(older) >= newer.rise - newer.radius - tolerance and surface.gap(older, newer) <= tolerance
 }

@@ -25,9 +25,12 @@ type Search {
   places: List<Disk> = [],
   lowest: F64 = F64.infinity(),
 }
+  claim every place in @places { identical(place.radius, @radius) }
 
 // The lowest resting place on the front for a disk, or none if the surface has no room for it.
 internal fn resting_place(surface: Surface, front: Front, radius: F64, tolerance: F64) -> Disk? {
+  claim if result is some(place) { identical(place.radius, radius) }
+
   slack = tolerance - surface.rounding()
   floor = try surface.floor_for(radius, slack)
   if is_all_below(front, floor, radius) { return Disk { angle: 0.0, rise: floor, radius } }
@@ -201,7 +204,7 @@ fn Search.keep_if_free(edit self, anchor: Anchor, place: Disk) {
     if @overlaps(place, anchor.position - away) { return }
   }
 
-  @places.push(Disk { ..place, angle: place.angle.floor_mod(tau) })
+  @places.push(Disk { angle: place.angle.floor_mod(tau), rise: place.rise, radius: @radius })
   @lowest = min(@lowest, place.rise)
 }
 

@@ -1,11 +1,21 @@
 // Stacks disks on a cylinder or a cone, each in the lowest gap that's open to it.
 
 import ./front { Front }
-import ./pattern { Pattern }
+import ./pattern { Pattern, touches }
 import ./resting { resting_place }
-import ./surface { Surface, is_length }
+import ./surface { Disk, Surface, is_length }
 
 pub type Stack<Item: Owned> { pub readonly pattern: Pattern<Item>, front: Front }
+  // No disk hangs over a rim, or overlaps itself or another, by more than the tolerance.
+  claim every index in 0..@pattern.placed.size {
+    @pattern.surface.holds(@pattern.placed[index].disk, @pattern.tolerance)
+  }
+
+  claim every newer, placed in @pattern.placed {
+    every older in 0..newer {
+      not overlaps(@pattern.surface, @pattern.tolerance, @pattern.placed[older].disk, placed.disk)
+    }
+  }
 
 // A tolerance must be finite, and coarse enough that rounding can't use it up.
 pub data BadTolerance { finest: F64 }
@@ -41,6 +51,11 @@ pub fn Stack.new(surface: Surface, tolerance: F64? = none) -> Stack<Item> fails 
 
 // Places an item, and returns its number. After `:no_room`, a smaller item may still fit.
 pub fn Stack.add(edit self, take item: Item, radius: F64) -> Size fails StackError {
+  claim if fails { identical(self, old self) }
+  claim if succeeds {
+    result == old @pattern.placed.size and @pattern.extends(old @pattern, old item, radius)
+  }
+
   (surface, tolerance) = (@pattern.surface, @pattern.tolerance)
   if not is_length(radius) { fail :bad_radius }
 
@@ -52,8 +67,17 @@ pub fn Stack.add(edit self, take item: Item, radius: F64) -> Size fails StackErr
   disk = resting_place(surface, @front, radius, tolerance) else fail :no_room
   index = @pattern.placed.size
   touched = @pattern.touched_by(disk)
+
+  // The search only looked at nearby parts of the front. This checks its answer against everything.
+  is_free = touched.all(older => surface.gap(@pattern.placed[older].disk, disk) >= -tolerance)
+  if not (is_free and surface.holds(disk, tolerance)) { panic("a resting place must be free") }
+
   parents = @front.parents(surface, tolerance, disk, touched)
   @front.add(surface, tolerance, index, disk, touched)
   @pattern.add(item, disk, touched, parents, @front.counts(tolerance))
   index
+}
+
+spec fn overlaps(surface: Surface, tolerance: F64, older: Disk, newer: Disk) -> Bool {
+  touches(surface, tolerance, older, newer) and surface.gap(older, newer) < -tolerance
 }
