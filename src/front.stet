@@ -17,13 +17,17 @@ type Stop {
   is_followed_by_rim: Bool,
 }
 
-internal type Front { stops: List<Stop> = [] }
+internal type Front {
+  internal readonly surface: Surface,
+  internal readonly tolerance: F64,
+  stops: List<Stop> = [],
+}
 
 // What supports one side of a new disk. The position is that of the last stop on that side that
 // stays in the front. The new disk touches that stop, or else the bare rim beside it.
 type Support { position: Int, is_rim: Bool }
 
-internal fn Front.new() -> Front { Front {} }
+internal fn Front.new(surface: Surface, tolerance: F64) -> Front { Front { surface, tolerance } }
 
 internal fn Front.size(self) -> Size { @stops.size }
 
@@ -46,14 +50,14 @@ fn Front.stop_at(self, position: Int) -> Stop {
 // Every spiral crosses the front once. A step up to the right follows a right spiral, so it goes
 // from one left spiral to the next, and a step down does the opposite. A level step, as in a row of
 // a honeycomb, does both. There are no spirals until the contacts go all the way around.
-internal fn Front.counts(self, tolerance: F64) -> Counts {
+internal fn Front.counts(self) -> Counts {
   if @stops.any(stop => stop.is_followed_by_rim) { return Counts { left: 0, right: 0 } }
 
   var counts = Counts { left: 0, right: 0 }
   for position, stop in @stops {
     climb = @stop_at(position + 1).disk.rise - stop.disk.rise
-    if climb >= -tolerance { counts.left += 1 }
-    if climb <= tolerance { counts.right += 1 }
+    if climb >= -@tolerance { counts.left += 1 }
+    if climb <= @tolerance { counts.right += 1 }
   }
 
   counts
@@ -61,15 +65,8 @@ internal fn Front.counts(self, tolerance: F64) -> Counts {
 
 // The outermost lower disks that a new one touches on each side. Its right spiral comes up from the
 // left.
-internal fn Front.parents(
-  self,
-  surface: Surface,
-  tolerance: F64,
-  disk: Disk,
-  touched: [Size],
-) -> Parents {
-  lower = @contacts(surface, tolerance, disk, touched)
-    .filter(position => { @disk_at(position).rise < disk.rise - tolerance })
+internal fn Front.parents(self, disk: Disk) -> Parents {
+  lower = @contacts(disk).filter(position => @disk_at(position).rise < disk.rise - @tolerance)
 
   on_left = lower.filter(position => @disk_at(position).angle < disk.angle)
   on_right = lower.filter(position => @disk_at(position).angle > disk.angle)
@@ -80,33 +77,19 @@ internal fn Front.parents(
 }
 
 // Adds a disk that rests on the front, in place of all that lies between its outermost supports.
-// `touched` has the numbers of the items that it touches.
-internal fn Front.add(
-  edit self,
-  surface: Surface,
-  tolerance: F64,
-  item: Size,
-  disk: Disk,
-  touched: [Size],
-) {
-  is_ring = surface.gap_behind(disk) is some(gap) and gap <= tolerance
+internal fn Front.add(edit self, item: Size, disk: Disk) {
+  is_ring = @surface.is_ringed_by(disk, @tolerance)
   if is_ring or @stops.is_empty() {
     @stops = [Stop { item, disk, turns: 0, is_followed_by_rim: not is_ring }]
     return
   }
 
-  contacts = @contacts(surface, tolerance, disk, touched)
-  var left = Support {
-    position: contacts.min() else panic("a disk rests on the front"),
-    is_rim: false,
-  }
-
-  var right = Support {
-    position: contacts.max() else panic("a disk rests on the front"),
-    is_rim: false,
-  }
-
-  if disk.rise - disk.radius <= tolerance and @rim_under(disk) is some(before) {
+  contacts = @contacts(disk)
+  leftmost = contacts.min() else panic("a new disk touches the front")
+  rightmost = contacts.max() else panic("a new disk touches the front")
+  var left = Support { position: leftmost, is_rim: false }
+  var right = Support { position: rightmost, is_rim: false }
+  if disk.rise - disk.radius <= @tolerance and @rim_under(disk) is some(before) {
     if before < left.position { left = Support { position: before, is_rim: true } }
     if before >= right.position { right = Support { position: before + 1, is_rim: true } }
   }
@@ -120,23 +103,17 @@ internal fn Front.add(
 
 // The positions at which a disk touches the front. On a thin surface, it can touch one item twice,
 // once each way around.
-fn Front.contacts(
-  self,
-  surface: Surface,
-  tolerance: F64,
-  disk: Disk,
-  touched: [Size],
-) -> List<Int> {
+fn Front.contacts(self, disk: Disk) -> List<Int> {
   var positions = List<Int>()
   for index, stop in @stops {
-    if not touched.has(stop.item) { continue }
+    if not @surface.touches(stop.disk, disk, @tolerance) { continue }
 
     sweep = shorter_way(stop.disk.angle - disk.angle)
     nearest = index + @stops.size * whole_turns(disk.angle + sweep - @disk_at(index).angle)
     positions.push(nearest)
 
     is_to_the_right = sweep > 0.0
-    if surface.gap_across(stop.disk, disk, tau - sweep.abs()) <= tolerance {
+    if @surface.gap_across(stop.disk, disk, tau - sweep.abs()) <= @tolerance {
       positions.push(if is_to_the_right { nearest - @stops.size } else { nearest + @stops.size })
     }
   }

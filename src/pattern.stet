@@ -27,13 +27,13 @@ pub type Pattern<Item: Owned> {
 }
   claim @neighbors.size == @placed.size and @crests.size == @placed.size
   claim every newer in 0..@placed.size {
-    every older in 0..=newer { not (top_of(@placed[older].disk) > @crests[newer]) }
+    every older in 0..=newer { not (@placed[older].disk.top() > @crests[newer]) }
   }
 
   // Two items are each other's neighbors exactly when they touch, and there are no others.
   claim every newer in 0..@placed.size {
     every older in 0..newer {
-      is_touching = touches(@surface, @tolerance, @placed[older].disk, @placed[newer].disk)
+      is_touching = @surface.touches(@placed[older].disk, @placed[newer].disk, @tolerance)
       @neighbors[newer].has(older) == is_touching and @neighbors[older].has(newer) == is_touching
     }
   }
@@ -122,7 +122,7 @@ internal fn Pattern.touched_by(self, disk: Disk) -> List<Size> {
   var touched = List<Size>()
   for index in reverse 0..@placed.size {
     if @crests[index] < lowest { break }
-    if touches(@surface, @tolerance, @placed[index].disk, disk) { touched.push(index) }
+    if @surface.touches(@placed[index].disk, disk, @tolerance) { touched.push(index) }
   }
 
   touched.reverse()
@@ -131,7 +131,7 @@ internal fn Pattern.touched_by(self, disk: Disk) -> List<Size> {
 
 internal spec fn Pattern.is_all_touched_by(self, disk: Disk, items: [Size]) -> Bool {
   (every item in items { item < @placed.size }) and every index in 0..@placed.size {
-    items.has(index) == touches(@surface, @tolerance, @placed[index].disk, disk)
+    items.has(index) == @surface.touches(@placed[index].disk, disk, @tolerance)
   }
 }
 
@@ -160,7 +160,7 @@ internal fn Pattern.add(
 
   join(edit @neighbors, touched)
 
-  top = top_of(disk)
+  top = disk.top()
   @crests.push(if @crests.last() is some(crest) and not (top > crest) { crest } else { top })
   @placed.push(Placed {
     item,
@@ -195,11 +195,4 @@ fn join(edit neighbors: List<List<Size>>, take touched: List<Size>) {
   }
 
   neighbors.push(touched)
-}
-
-fn top_of(disk: Disk) -> F64 { disk.rise + disk.radius }
-
-// Comparing rises first is much cheaper than measuring the gap.
-internal fn touches(surface: Surface, tolerance: F64, older: Disk, newer: Disk) -> Bool {
-  top_of(older) >= newer.rise - newer.radius - tolerance and surface.gap(older, newer) <= tolerance
 }

@@ -28,9 +28,10 @@ type Search {
   claim every place in @places { identical(place.radius, @radius) }
 
 // The lowest resting place on the front for a disk, or none if the surface has no room for it.
-internal fn resting_place(surface: Surface, front: Front, radius: F64, tolerance: F64) -> Disk? {
+internal fn resting_place(front: Front, radius: F64) -> Disk? {
   claim if result is some(place) { identical(place.radius, radius) }
 
+  (surface, tolerance) = (front.surface, front.tolerance)
   slack = tolerance - surface.rounding()
   floor = try surface.floor_for(radius, slack)
   if is_all_below(front, floor, radius) { return Disk { angle: 0.0, rise: floor, radius } }

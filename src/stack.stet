@@ -1,7 +1,7 @@
 // Stacks disks on a cylinder or a cone, each in the lowest gap that's open to it.
 
 import ./front { Front }
-import ./pattern { Pattern, touches }
+import ./pattern { Pattern }
 import ./resting { resting_place }
 import ./surface { Disk, Surface, is_length }
 
@@ -46,7 +46,7 @@ pub fn Stack.new(surface: Surface, tolerance: F64? = none) -> Stack<Item> fails 
   finest = 10.0 * surface.rounding()
   chosen = tolerance else max(1e-9 * surface.widest_radius(), finest)
   if not (chosen.is_finite() and chosen >= finest) { fail BadTolerance { finest } }
-  Stack { pattern: Pattern.new(surface, chosen), front: Front.new() }
+  Stack { pattern: Pattern.new(surface, chosen), front: Front.new(surface, chosen) }
 }
 
 // Places an item, and returns its number. After `:no_room`, a smaller item may still fit.
@@ -64,7 +64,7 @@ pub fn Stack.add(edit self, take item: Item, radius: F64) -> Size fails StackErr
   smallest = 10.0 * tolerance
   if radius < smallest { fail :too_small(smallest) }
 
-  disk = resting_place(surface, @front, radius, tolerance) else fail :no_room
+  disk = resting_place(@front, radius) else fail :no_room
   index = @pattern.placed.size
   touched = @pattern.touched_by(disk)
 
@@ -72,12 +72,12 @@ pub fn Stack.add(edit self, take item: Item, radius: F64) -> Size fails StackErr
   is_free = touched.all(older => surface.gap(@pattern.placed[older].disk, disk) >= -tolerance)
   if not (is_free and surface.holds(disk, tolerance)) { panic("a resting place must be free") }
 
-  parents = @front.parents(surface, tolerance, disk, touched)
-  @front.add(surface, tolerance, index, disk, touched)
-  @pattern.add(item, disk, touched, parents, @front.counts(tolerance))
+  parents = @front.parents(disk)
+  @front.add(index, disk)
+  @pattern.add(item, disk, touched, parents, @front.counts())
   index
 }
 
 spec fn overlaps(surface: Surface, tolerance: F64, older: Disk, newer: Disk) -> Bool {
-  touches(surface, tolerance, older, newer) and surface.gap(older, newer) < -tolerance
+  surface.touches(older, newer, tolerance) and surface.gap(older, newer) < -tolerance
 }

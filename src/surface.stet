@@ -20,6 +20,8 @@ pub data Disk {
   radius: F64,
 }
 
+internal fn Disk.top(self) -> F64 { @rise + @radius }
+
 // A point in space. The surface's axis is the z axis, and its bottom rim is at z = 0.
 pub data Point { x: F64, y: F64, z: F64 }
 
@@ -79,6 +81,16 @@ pub fn Surface.gap(self, a: Disk, b: Disk) -> F64 {
   @gap_across(a, b, shorter_way(b.angle - a.angle))
 }
 
+// Comparing rises first is much cheaper than measuring the gap.
+internal fn Surface.touches(self, older: Disk, newer: Disk, tolerance: F64) -> Bool {
+  older.top() >= newer.rise - newer.radius - tolerance and @gap(older, newer) <= tolerance
+}
+
+// Whether a disk reaches all the way around, and touches itself.
+internal fn Surface.is_ringed_by(self, disk: Disk, tolerance: F64) -> Bool {
+  @gap_behind(disk) is some(gap) and gap <= tolerance
+}
+
 // The space between two disks, along a path that goes `sweep` radians around the axis.
 internal fn Surface.gap_across(self, a: Disk, b: Disk, sweep: F64) -> F64 {
   climb = b.rise - a.rise
@@ -96,7 +108,7 @@ internal fn Surface.gap_behind(self, disk: Disk) -> F64? {
 // Whether a disk lies between the rims without overlapping itself, give or take `slack`.
 internal fn Surface.holds(self, disk: Disk, slack: F64) -> Bool {
   if @gap_behind(disk) is some(gap) and gap < -slack { return false }
-  disk.rise - disk.radius >= -slack and disk.rise + disk.radius <= @length + slack
+  disk.rise - disk.radius >= -slack and disk.top() <= @length + slack
 }
 
 // The lowest rise at which an empty surface holds a disk, or none if it can't hold one. The disk is
