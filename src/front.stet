@@ -22,6 +22,22 @@ internal type Front {
   internal readonly tolerance: F64,
   stops: List<Stop> = [],
 }
+  // Each disk really touches the next, unless there's bare rim between them.
+  claim every at in 0..@stops.size {
+    is_linked(
+      @surface,
+      @tolerance,
+      @stops[at],
+      @stops[if at + 1 == @stops.size { 0 } else { at + 1 }],
+    )
+  }
+
+spec fn is_linked(surface: Surface, tolerance: F64, stop: Stop, next: Stop) -> Bool {
+  stop.is_followed_by_rim
+    or surface.touches(stop.disk, next.disk, tolerance)
+    or surface.touches(next.disk, stop.disk, tolerance)
+    or (identical(stop.disk, next.disk) and surface.is_ringed_by(stop.disk, tolerance))
+}
 
 // What supports one side of a new disk. The position is that of the last stop on that side that
 // stays in the front. The new disk touches that stop, or else the bare rim beside it.
@@ -42,6 +58,9 @@ internal fn Front.has_rim_after(self, position: Int) -> Bool {
 }
 
 fn Front.stop_at(self, position: Int) -> Stop {
+  claim @stops.size > 0
+  claim is_same_but_for_turns(result, @stops[position.floor_mod(@stops.size)])
+
   if 0 <= position < @stops.size { return @stops[position] }
   stop = @stops[position.floor_mod(@stops.size)]
   Stop { ..stop, turns: stop.turns + position.floor_div(@stops.size) }
@@ -94,16 +113,57 @@ internal fn Front.add(edit self, item: Size, disk: Disk) {
     if before >= right.position { right = Support { position: before + 1, is_rim: true } }
   }
 
-  var stops: List<Stop> = [Stop { item, disk, turns: 0, is_followed_by_rim: right.is_rim }]
-  last = left.position + @stops.size
-  for position in right.position..last { stops.push(@stop_at(position)) }
-  stops.push(Stop { ..@stop_at(last), is_followed_by_rim: left.is_rim })
-  @stops = stops
+  proof wraps_around(left.position, @stops.size)
+  var stops = @stretch(right.position, left.position + @stops.size)
+  stops[stops.size - 1].is_followed_by_rim = left.is_rim
+  @stops = [Stop { item, disk, turns: 0, is_followed_by_rim: right.is_rim }] + stops
+}
+
+// The stops from one position to another. Contacts can't cross, so a disk's supports are within one
+// turn of each other, and at least one stop always stays.
+fn Front.stretch(self, first: Int, last: Int) -> List<Stop> {
+  require first <= last, @stops.size > 0
+  claim result.size == last - first + 1
+  claim identical(result[0].disk, @stops[first.floor_mod(@stops.size)].disk)
+  claim identical(result[result.size - 1].disk, @stops[last.floor_mod(@stops.size)].disk)
+  claim every at in 1..result.size { is_linked(@surface, @tolerance, result[at - 1], result[at]) }
+
+  var stops: List<Stop> = [@stop_at(first)]
+  for position in first..last {
+    invariant stops.size == position - first + 1
+    invariant identical(stops[0].disk, @stops[first.floor_mod(@stops.size)].disk)
+    invariant is_same_but_for_turns(stops[stops.size - 1], @stops[position.floor_mod(@stops.size)])
+    invariant every at in 1..stops.size {
+      is_linked(@surface, @tolerance, stops[at - 1], stops[at])
+    }
+
+    proof wraps_around(position, @stops.size)
+    stops.push(@stop_at(position + 1))
+  }
+
+  stops
+}
+
+proof fn wraps_around(position: Int, size: Int) {
+  require size > 0
+
+  spec at = position.floor_mod(size)
+  claim (position + size).floor_mod(size) == at
+  claim (position + 1).floor_mod(size) == if at + 1 == size { 0 } else { at + 1 }
+}
+
+spec fn is_same_but_for_turns(a: Stop, b: Stop) -> Bool {
+  identical(a, Stop { ..b, turns: a.turns })
 }
 
 // The positions at which a disk touches the front. On a thin surface, it can touch one item twice,
 // once each way around.
 fn Front.contacts(self, disk: Disk) -> List<Int> {
+  claim every position in result {
+    @stops.size > 0
+      and @surface.touches(@stops[position.floor_mod(@stops.size)].disk, disk, @tolerance)
+  }
+
   var positions = List<Int>()
   for index, stop in @stops {
     if not @surface.touches(stop.disk, disk, @tolerance) { continue }
