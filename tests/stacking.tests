@@ -151,3 +151,21 @@ test "the unit of length doesn't change the arrangement" {
 
   expect plain.pattern.neighbors == scaled.pattern.neighbors
 }
+
+test "any numbers at all are placed or refused, and never cause a panic" (
+  measures: [F64; 3],
+  tolerance: F64?,
+  sizes: List<F64>,
+) {
+  surface = Surface.cone(measures[0].abs(), measures[1].abs(), measures[2].abs()) catch _ { return }
+  var stack = Stack<Int>.new(surface, tolerance) catch _ { return }
+  for radius in sizes {
+    before = disks_of(stack)
+    index = stack.add(0, radius.abs()) catch _ {
+      expect disks_of(stack) == before
+      continue
+    }
+
+    expect index == before.size and disks_of(stack)[..index] == before
+  }
+}
