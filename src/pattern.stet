@@ -56,9 +56,13 @@ fn Pattern.counts_before(self, index: Size) -> Counts {
 // Every change in the counts, oldest first.
 pub fn Pattern.transitions(self) -> List<Transition> {
   claim every change in result {
+    change.index > 0 or change.before == Counts { left: 0, right: 0 }
+  }
+
+  claim every change in result {
     change.index < @placed.size
       and change.before != change.after
-      and change.before == @counts_before(change.index)
+      and (change.index == 0 or change.before == @placed[change.index - 1].counts)
       and change.after == @placed[change.index].counts
       and identical(change.rise, @placed[change.index].disk.rise)
   }
