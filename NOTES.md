@@ -13,3 +13,11 @@
 5. Two items are listed as neighbors exactly when they touch.
 6. Spiral counts come from disks that really touch, and never from a formula for what they should be.
 7. Every change in the counts is reported, at the item that made it.
+
+## Other rules
+- "Lowest" compares the rises of disks' centers, measured up the surface.
+- A disk that's too wide to fit around the bottom of a widening cone moves up until it does, and closes off what's below it.
+- A disk that touches another both ways around, or touches itself, makes a ring. It's listed once as that other's neighbor, and never as its own.
+- Lengths must be from 1e-50 to 1e50, so that their products can't overflow. A surface's measures and a head's tolerance may also be 0.
+- A stack's tolerance must be at least 1e-13 of the surface's length or widest circumference, whichever is more. The default is raised to that if it has to be.
+- In a head, a contact along a straight spoke belongs to neither hand.
