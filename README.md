@@ -67,7 +67,7 @@ Here disks may overlap, and those that do are neighbors. At a spacing of `presse
 
 A stack's counts are those of the steps up and down along its front, and a level step counts as both. They're 0 until the contacts go all the way around. A head's come from the newest item's closest contact on each side: if that's with the item 34 before it, there are 34 spirals of that hand. With mixed sizes the counts can flicker from item to item, and `zones()` leaves that out.
 
-Each item takes time in proportion to the length of the front. On one core, stacking 10,000 equal items on a cone took 0.6 s, and 100,000 took 20 s. A head of 100,000 took 2 s. Items of very different sizes are slower.
+Each item takes time in proportion to the length of the front. On one core, stacking 10,000 equal items on a cone took 0.6 s, and 100,000 took 25 s. A head of 100,000 took 2 s. Items of very different sizes are slower.
 
 ## What's proved
 - Adding an item leaves all the others exactly as they were, and one that's refused changes nothing.
