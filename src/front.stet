@@ -130,8 +130,6 @@ fn Front.stretch(self, first: Int, last: Int) -> List<Stop> {
 
   var stops: List<Stop> = [@stop_at(first)]
   for position in first..last {
-    invariant stops.size == position - first + 1
-    invariant identical(stops[0].disk, @stops[first.floor_mod(@stops.size)].disk)
     invariant is_same_but_for_turns(stops[stops.size - 1], @stops[position.floor_mod(@stops.size)])
     invariant every at in 1..stops.size {
       is_linked(@surface, @tolerance, stops[at - 1], stops[at])

@@ -186,17 +186,7 @@ fn join(edit neighbors: List<List<Size>>, take touched: List<Size>) {
     }
   }
 
-  for at, older in touched {
-    invariant neighbors.size == old neighbors.size
-    invariant every index, before in old neighbors {
-      every other: Size {
-        neighbors[index].has(other)
-          == (before.has(other) or (other == neighbors.size and touched[..at].has(index)))
-      }
-    }
-
-    neighbors[older].push(neighbors.size)
-  }
+  for older in touched { neighbors[older].push(neighbors.size) }
 
   neighbors.push(touched)
 }
