@@ -40,6 +40,18 @@ test "a row that's too long by less than the tolerance still fits" {
   expect on_tube([1.0005; 5], tolerance: 0.001).pattern.placed[4].disk.rise > 1.0015
 }
 
+test "a notch that's higher by less than the tolerance wins if its angle is smaller" {
+  // The row of four ends 0.08 short, which makes its last notch 0.024 lower than the others.
+  expect on_tube([1.24; 5], tolerance: 0.025).is_at(4, 1.24, 1.24 + 1.24 * 3.0.sqrt())
+  expect on_tube([1.24; 5], tolerance: 0.023).is_at(4, 8.72, 1.24 + 4.512.sqrt())
+}
+
+test "a row that's too short by less than the tolerance goes all the way around" {
+  (closed, open) = (on_tube([1.24; 4], tolerance: 0.081), on_tube([1.24; 4], tolerance: 0.079))
+  expect closed.pattern.counts().left == 4 and closed.pattern.counts().right == 4
+  expect open.pattern.counts().left == 0 and open.pattern.counts().right == 0
+}
+
 test "an item that doesn't fit is refused, and a smaller one may follow" {
   var stack = on_tube([1.5; 3], height: 3.0)
   expect stack.add(3, 1.5) fails :no_room

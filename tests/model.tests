@@ -4,10 +4,11 @@
 import math { pi, tau }
 import ../sunflower { Disk }
 
-// Lengths that differ by less than this are equal.
+// Numbers that differ by less than this are the same but for rounding.
 const fuzz = 1e-9
 
-pub data Shape { bottom: F64, top: F64, height: F64 }
+// A surface, and the tolerance of the stack on it.
+pub data Shape { bottom: F64, top: F64, height: F64, tolerance: F64 }
 
 pub fn Shape.length(self) -> F64 { (@top - @bottom).hypot(@height) }
 fn Shape.slope(self) -> F64 { (@top - @bottom) / @length() }
@@ -25,10 +26,17 @@ fn Shape.roll_up(self, x: F64, y: F64) -> (F64, F64) {
   ((sign * x).atan2(sign * y) / @slope(), sign * x.hypot(y) - @from_tip(0.0))
 }
 
-// The straight ways from one disk to another, as the angles that they go around.
-fn Shape.sweeps(self, a: Disk, b: Disk) -> List<F64> {
+// The ways from one disk to another, as the angles that they go around.
+fn sweeps(a: Disk, b: Disk) -> List<F64> {
   all = [-1.0, 0.0, 1.0].map(turns => b.angle - a.angle + turns * tau)
-  all.filter(sweep => (sweep * @slope()).abs() <= pi)
+  all.filter(sweep => sweep.abs() <= tau)
+}
+
+// Past half a circle of the unrolled sheet, a way can't be straight, and it catches on the tip.
+// This stops just short of that, so that the way is still on its own side.
+fn Shape.straightened(self, sweep: F64) -> F64 {
+  most = (pi - 1e-7) / @slope().abs()
+  sweep.clamp(-most, most)
 }
 
 fn Shape.step(self, a: Disk, b: Disk, sweep: F64) -> (F64, F64) {
@@ -37,12 +45,12 @@ fn Shape.step(self, a: Disk, b: Disk, sweep: F64) -> (F64, F64) {
 }
 
 fn Shape.gap_along(self, a: Disk, b: Disk, sweep: F64) -> F64 {
-  (x, y) = @step(a, b, sweep)
+  (x, y) = @step(a, b, @straightened(sweep))
   x.hypot(y) - a.radius - b.radius
 }
 
 pub fn Shape.gap(self, a: Disk, b: Disk) -> F64 {
-  @sweeps(a, b).map(sweep => @gap_along(a, b, sweep)).min() else panic("one way is straight")
+  sweeps(a, b).map(sweep => @gap_along(a, b, sweep)).min() else panic("there's always a way")
 }
 
 // The rise at which a line straight up the surface passes closest to a disk.
@@ -56,6 +64,8 @@ fn Shape.gap_behind(self, disk: Disk) -> F64 {
   if @slope().abs() >= 0.5 { F64.infinity() } else { @gap_along(disk, disk, tau) }
 }
 
+fn Shape.is_on_rim(self, disk: Disk) -> Bool { disk.rise <= disk.radius + @tolerance }
+
 pub fn Shape.holds(self, disk: Disk, slack: F64) -> Bool {
   disk.radius - slack <= disk.rise <= @length() - disk.radius + slack
     and @gap_behind(disk) >= -slack
@@ -65,7 +75,7 @@ pub fn Shape.holds(self, disk: Disk, slack: F64) -> Bool {
 pub data Link { from: Size, to: Size, sweep: F64, heading: F64, heading_back: F64, is_rim: Bool }
 
 fn Shape.heading(self, a: Disk, b: Disk, sweep: F64) -> F64 {
-  (x, y) = @step(a, b, sweep)
+  (x, y) = @step(a, b, @straightened(sweep))
   y.atan2(x)
 }
 
@@ -73,13 +83,14 @@ fn Shape.links(self, disks: [Disk], from: Size) -> List<Link> {
   a = disks[from]
   var links = List<Link>(), rim = List<Link>()
   for to, b in disks {
-    for sweep in @sweeps(a, b) {
-      if (to == from and sweep == 0.0) or @gap_along(a, b, sweep) > fuzz { continue }
+    for sweep in sweeps(a, b) {
+      if to == from and (sweep == 0.0 or @gap_behind(a) > @tolerance) { continue }
+      if @gap_along(a, b, sweep) > @tolerance { continue }
       (heading, heading_back) = (@heading(a, b, sweep), @heading(b, a, -sweep))
       links.push(Link { from, to, sweep, heading, heading_back, is_rim: false })
     }
 
-    if a.rise <= a.radius + fuzz and b.rise <= b.radius + fuzz {
+    if @is_on_rim(a) and @is_on_rim(b) {
       sweep = if to == from { tau } else { (b.angle - a.angle).floor_mod(tau) }
       (heading, heading_back) = (-pi / 2.0 + fuzz, -pi / 2.0 - fuzz)
       rim.push(Link { from, to, sweep, heading, heading_back, is_rim: true })
@@ -108,13 +119,17 @@ fn Shape.places_touching(self, disks: [Disk], a: Disk, radius: F64, floor: F64) 
   near = a.radius + radius
   base = @unroll(0.0, a.rise).1
   for b in disks {
+    far = b.radius + radius
+    if (b.rise - a.rise).abs() > near + far { continue }
     for turns in -2..=2 {
-      (x, y) = @step(a, b, b.angle - a.angle + F64(turns) * tau)
-      (between, far) = (x.hypot(y), b.radius + radius)
+      to_b = b.angle - a.angle + F64(turns) * tau
+      (x, y) = @step(a, b, to_b)
+      between = x.hypot(y)
       cosine = (near * near + between * between - far * far) / (2.0 * near * between)
       if between < fuzz or cosine.abs() > 1.0 { continue }
       for direction in [y.atan2(x) + cosine.acos(), y.atan2(x) - cosine.acos()] {
         (sweep, rise) = @roll_up(near * direction.cos(), base + near * direction.sin())
+        if @straightened(to_b - sweep) != to_b - sweep { continue }
         places.push(Disk { angle: (a.angle + sweep).floor_mod(tau), rise, radius })
       }
     }
@@ -137,19 +152,19 @@ fn Shape.places_touching(self, disks: [Disk], a: Disk, radius: F64, floor: F64) 
 
 // The disks that matter are those from the last one that reaches all the way around.
 pub fn Shape.uncovered(self, disks: [Disk]) -> [Disk] {
-  disks[(disks.find_last_where(disk => @gap_behind(disk) <= fuzz) else 0)..]
+  disks[(disks.find_last_where(disk => @gap_behind(disk) <= @tolerance) else 0)..]
 }
 
 // Where the next disk should go.
 pub fn Shape.next_place(self, all: [Disk], radius: F64) -> Disk? {
   var floor = radius
-  if 0.0 < @slope() < 0.5 {
-    floor = max(floor, radius / (@slope() * pi).sin() - @from_tip(0.0))
+  if @slope() > 0.0 and @gap_behind(Disk { angle: 0.0, rise: floor, radius }) < -@tolerance {
+    floor = radius / (@slope() * pi).sin() - @from_tip(0.0)
   }
 
   if all.all(disk => disk.rise + disk.radius + radius <= floor) {
     place = Disk { angle: 0.0, rise: floor, radius }
-    return if @holds(place, fuzz) { place } else { none }
+    return if @holds(place, @tolerance) { place } else { none }
   }
 
   disks = @uncovered(all)
@@ -157,11 +172,11 @@ pub fn Shape.next_place(self, all: [Disk], radius: F64) -> Disk? {
   for index in reverse 0..disks.size {
     a = disks[index]
     for place in @places_touching(disks, a, radius, floor) {
-      if place.rise > lowest + fuzz or not @holds(place, fuzz) { continue }
-      if disks.find_last_where(disk => @gap(disk, place) < -fuzz) is not none { continue }
+      if place.rise > lowest + @tolerance or not @holds(place, @tolerance) { continue }
+      if disks.find_last_where(disk => @gap(disk, place) < -@tolerance) is not none { continue }
 
       // Only the edge of the open top goes forward around the whole surface.
-      sweep = @sweeps(a, place).min_by(each => each.abs()) else panic("one way is straight")
+      sweep = sweeps(a, place).min_by(each => each.abs()) else panic("there's always a way")
       edge = @walk(disks, index, @heading(a, place, sweep))
       if edge.sum(link => link.sweep) > pi {
         open.push(place)
@@ -170,8 +185,14 @@ pub fn Shape.next_place(self, all: [Disk], radius: F64) -> Disk? {
     }
   }
 
-  tied = open.filter(place => place.rise <= lowest + fuzz)
-  try tied.min_by(place => (place.angle + fuzz).floor_mod(tau))
+  tied = open.filter(place => place.rise <= lowest + @tolerance)
+  try tied.min_by(place => @tie_order(place))
+}
+
+// The smallest angle wins a tie, counting from one tolerance short of angle 0.
+fn Shape.tie_order(self, place: Disk) -> F64 {
+  seam = @tolerance / (@bottom + @slope() * place.rise)
+  (place.angle + seam).floor_mod(tau) - seam
 }
 
 // The numbers of left and right spirals, from a walk along the contacts at the top of a stack.
@@ -181,5 +202,5 @@ pub fn Shape.count_spirals(self, all: [Disk]) -> (Int, Int) {
   edge = @walk(disks, highest, pi / 2.0)
   if edge.any(link => link.is_rim) { return (0, 0) }
   climbs = edge.map(link => disks[link.to].rise - disks[link.from].rise)
-  (climbs.count(climb => climb > -fuzz), climbs.count(climb => climb < fuzz))
+  (climbs.count(climb => climb > -@tolerance), climbs.count(climb => climb < @tolerance))
 }

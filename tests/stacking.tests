@@ -40,10 +40,24 @@ fn try_add(edit stack: Stack<Int>, radius: F64) -> Disk? {
   stack.pattern.placed[index].disk
 }
 
-fn compare_with_model(form: Form, mix: Mix, seed: u32) {
-  shape = Shape { bottom: form.bottom, top: form.top, height: form.height }
-  var stack = Stack<Int>.new(Surface.cone(form.bottom, form.top, form.height), 1e-9)
-  for radius in radii(mix, seed, 30) {
+// A coarse tolerance is nearly the most that the smallest item allows.
+type Fit = exact | close | coarse
+
+fn tolerance_for(fit: Fit, sizes: [F64]) -> F64 {
+  smallest = sizes.min() else 1.0
+  match fit {
+    :exact => 1e-9
+    :close => smallest / 101.0
+    :coarse => smallest / 10.1
+  }
+}
+
+fn compare_with_model(form: Form, mix: Mix, seed: u32, fit: Fit) {
+  sizes = radii(mix, seed, 30)
+  tolerance = tolerance_for(fit, sizes)
+  shape = Shape { bottom: form.bottom, top: form.top, height: form.height, tolerance }
+  var stack = Stack<Int>.new(Surface.cone(form.bottom, form.top, form.height), tolerance)
+  for radius in sizes {
     expected = shape.next_place(disks_of(stack), radius)
     actual = try_add(edit stack, radius)
     expect (actual is none) == (expected is none)
@@ -57,14 +71,19 @@ fn compare_with_model(form: Form, mix: Mix, seed: u32) {
   }
 }
 
-test "places and counts agree with the model, for every form and mix" {
+test "places and counts agree with the model, for every form, mix and tolerance" {
   set_time_limit(120s)
-  compare_with_model(each(Form.all), each(Mix.all), 1)
+  compare_with_model(each(Form.all), each(Mix.all), 1, each(Fit.all))
 }
 
-test "places and counts agree with the model, for any sizes" (form: Form, mix: Mix, seed: u32) {
+test "places and counts agree with the model, for any sizes" (
+  form: Form,
+  mix: Mix,
+  seed: u32,
+  fit: Fit,
+) {
   set_time_limit(120s)
-  compare_with_model(form, mix, seed)
+  compare_with_model(form, mix, seed, fit)
 }
 
 // The rest of these look for harm, on shapes and tolerances that are too awkward for the model.
@@ -92,9 +111,9 @@ fn grow(edge: Edge, mix: Mix, seed: u32, fineness: Fineness, count: Size) -> Sta
 }
 
 fn check_for_harm(edge: Edge, mix: Mix, seed: u32, fineness: Fineness) {
-  shape = Shape { bottom: edge.bottom, top: edge.top, height: edge.height }
   stack = grow(edge, mix, seed, fineness, 60)
   (disks, tolerance) = (disks_of(stack), stack.pattern.tolerance)
+  shape = Shape { bottom: edge.bottom, top: edge.top, height: edge.height, tolerance }
   expect not disks.is_empty()
   for index, disk in disks {
     expect shape.holds(disk, tolerance) and 0.0 <= disk.angle < tau
