@@ -204,3 +204,15 @@ pub fn Shape.count_spirals(self, all: [Disk]) -> (Int, Int) {
   climbs = edge.map(link => disks[link.to].rise - disks[link.from].rise)
   (climbs.count(climb => climb > -@tolerance), climbs.count(climb => climb < @tolerance))
 }
+
+// The disk that the last one follows on a spiral: of those that it touches on one side (-1 for the
+// left, and 1 for the right) and that are lower, the one that's furthest from straight below it.
+pub fn Shape.parent(self, disks: [Disk], side: F64) -> Size? {
+  newest = disks.size - 1
+  below = @links(disks, newest).filter(link => {
+    is_lower = disks[link.to].rise < disks[newest].rise - @tolerance
+    is_lower and not link.is_rim and side * link.sweep > 0.0
+  })
+
+  below.max_by(link => link.heading.sin())?.to
+}

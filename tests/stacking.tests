@@ -64,6 +64,10 @@ fn compare_with_model(form: Form, mix: Mix, seed: u32, fit: Fit) {
     if actual is some(disk) and expected is some(place) {
       expect disk.radius == radius and disk.rise.is_near(place.rise, 1e-8)
       expect (disk.angle - place.angle + pi).floor_mod(tau).is_near(pi, 1e-6)
+
+      parents = stack.pattern.placed[stack.pattern.placed.size - 1].parents
+      expect parents.left == shape.parent(disks_of(stack), 1.0)
+      expect parents.right == shape.parent(disks_of(stack), -1.0)
     }
 
     counts = stack.pattern.counts()
@@ -71,12 +75,12 @@ fn compare_with_model(form: Form, mix: Mix, seed: u32, fit: Fit) {
   }
 }
 
-test "places and counts agree with the model, for every form, mix and tolerance" {
+test "places, parents and counts agree with the model, for every form, mix and tolerance" {
   set_time_limit(120s)
   compare_with_model(each(Form.all), each(Mix.all), 1, each(Fit.all))
 }
 
-test "places and counts agree with the model, for any sizes" (
+test "places, parents and counts agree with the model, for any sizes" (
   form: Form,
   mix: Mix,
   seed: u32,
@@ -125,6 +129,13 @@ fn check_for_harm(edge: Edge, mix: Mix, seed: u32, fineness: Fineness) {
       }
     }
 
+    parents = stack.pattern.placed[index].parents
+    for parent in [parents.left, parents.right] {
+      older = parent else continue
+      expect older < index and disks[older].rise < disk.rise - tolerance
+      expect shape.gap(disks[older], disk) <= tolerance + 1e-10
+    }
+
     // Nothing that's lowered straight down gets further than this disk did.
     lower = disk.rise - tolerance - 1e-6
     for tenth in 0..10 {
@@ -169,6 +180,11 @@ test "the unit of length doesn't change the arrangement" {
   }
 
   expect plain.pattern.neighbors == scaled.pattern.neighbors
+  for index, placed in plain.pattern.placed {
+    same = scaled.pattern.placed[index]
+    expect placed.parents == same.parents and placed.counts == same.counts
+    expect (placed.disk.angle - same.disk.angle + pi).floor_mod(tau).is_near(pi, 1e-6)
+  }
 }
 
 test "any numbers at all are placed or refused, and never cause a panic" (
