@@ -53,6 +53,11 @@ pub fn Shape.gap(self, a: Disk, b: Disk) -> F64 {
   sweeps(a, b).map(sweep => @gap_along(a, b, sweep)).min() else panic("there's always a way")
 }
 
+// Whether the gap between two disks is at most `reach`. Their rises rule most pairs out quickly.
+fn Shape.is_within(self, a: Disk, b: Disk, reach: F64) -> Bool {
+  (a.rise - b.rise).abs() <= a.radius + b.radius + reach and @gap(a, b) <= reach
+}
+
 // The rise at which a line straight up the surface passes closest to a disk.
 pub fn Shape.closest_rise(self, disk: Disk, angle: F64) -> F64 {
   if @top == @bottom { return disk.rise }
@@ -83,17 +88,18 @@ fn Shape.links(self, disks: [Disk], from: Size) -> List<Link> {
   a = disks[from]
   var links = List<Link>(), rim = List<Link>()
   for to, b in disks {
+    if @is_on_rim(a) and @is_on_rim(b) {
+      sweep = if to == from { tau } else { (b.angle - a.angle).floor_mod(tau) }
+      (heading, heading_back) = (-pi / 2.0 + fuzz, -pi / 2.0 - fuzz)
+      rim.push(Link { from, to, sweep, heading, heading_back, is_rim: true })
+    }
+
+    if not @is_within(a, b, @tolerance) { continue }
     for sweep in sweeps(a, b) {
       if to == from and (sweep == 0.0 or @gap_behind(a) > @tolerance) { continue }
       if @gap_along(a, b, sweep) > @tolerance { continue }
       (heading, heading_back) = (@heading(a, b, sweep), @heading(b, a, -sweep))
       links.push(Link { from, to, sweep, heading, heading_back, is_rim: false })
-    }
-
-    if @is_on_rim(a) and @is_on_rim(b) {
-      sweep = if to == from { tau } else { (b.angle - a.angle).floor_mod(tau) }
-      (heading, heading_back) = (-pi / 2.0 + fuzz, -pi / 2.0 - fuzz)
-      rim.push(Link { from, to, sweep, heading, heading_back, is_rim: true })
     }
   }
 
@@ -101,11 +107,15 @@ fn Shape.links(self, disks: [Disk], from: Size) -> List<Link> {
   links
 }
 
+fn Shape.all_links(self, disks: [Disk]) -> List<List<Link>> {
+  List.filled_by(disks.size, from => @links(disks, from))
+}
+
 // Walks once around the space that lies in one direction from a disk, keeping it on the left.
-pub fn Shape.walk(self, disks: [Disk], start: Size, heading: F64) -> List<Link> {
+fn walk(links: [List<Link>], start: Size, heading: F64) -> List<Link> {
   var path = List<Link>(), at = start, facing = heading
   loop {
-    next = @links(disks, at).min_by(link => (facing - link.heading - fuzz).floor_mod(tau))
+    next = links[at].min_by(link => (facing - link.heading - fuzz).floor_mod(tau))
       else panic("every disk rests on something")
     if path.has(next) { return path }
     path.push(next)
@@ -120,7 +130,6 @@ fn Shape.places_touching(self, disks: [Disk], a: Disk, radius: F64, floor: F64) 
   base = @unroll(0.0, a.rise).1
   for b in disks {
     far = b.radius + radius
-    if (b.rise - a.rise).abs() > near + far { continue }
     for turns in -2..=2 {
       to_b = b.angle - a.angle + F64(turns) * tau
       (x, y) = @step(a, b, to_b)
@@ -168,16 +177,20 @@ pub fn Shape.next_place(self, all: [Disk], radius: F64) -> Disk? {
   }
 
   disks = @uncovered(all)
+  links = @all_links(disks)
   var open = List<Disk>(), lowest = F64.infinity()
   for index in reverse 0..disks.size {
     a = disks[index]
-    for place in @places_touching(disks, a, radius, floor) {
+
+    // A place that touches this disk can't meet any but these.
+    nearby = disks.filter(b => @is_within(a, b, 2.0 * radius + @tolerance))
+    for place in @places_touching(nearby, a, radius, floor) {
       if place.rise > lowest + @tolerance or not @holds(place, @tolerance) { continue }
-      if disks.find_last_where(disk => @gap(disk, place) < -@tolerance) is not none { continue }
+      if nearby.any(disk => @gap(disk, place) < -@tolerance) { continue }
 
       // Only the edge of the open top goes forward around the whole surface.
       sweep = sweeps(a, place).min_by(each => each.abs()) else panic("there's always a way")
-      edge = @walk(disks, index, @heading(a, place, sweep))
+      edge = walk(links, index, @heading(a, place, sweep))
       if edge.sum(link => link.sweep) > pi {
         open.push(place)
         lowest = min(lowest, place.rise)
@@ -199,7 +212,7 @@ fn Shape.tie_order(self, place: Disk) -> F64 {
 pub fn Shape.count_spirals(self, all: [Disk]) -> (Int, Int) {
   disks = @uncovered(all)
   highest = disks.find_max_by(disk => disk.rise) else return (0, 0)
-  edge = @walk(disks, highest, pi / 2.0)
+  edge = walk(@all_links(disks), highest, pi / 2.0)
   if edge.any(link => link.is_rim) { return (0, 0) }
   climbs = edge.map(link => disks[link.to].rise - disks[link.from].rise)
   (climbs.count(climb => climb > -@tolerance), climbs.count(climb => climb < @tolerance))

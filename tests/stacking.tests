@@ -52,12 +52,13 @@ fn tolerance_for(fit: Fit, sizes: [F64]) -> F64 {
   }
 }
 
-fn compare_with_model(form: Form, mix: Mix, seed: u32, fit: Fit) {
-  sizes = radii(mix, seed, 30)
+// Stacks some sizes, and compares each one from `first` on with the model.
+fn compare_with_model(form: Form, sizes: [F64], fit: Fit, first: Size = 0) {
   tolerance = tolerance_for(fit, sizes)
   shape = Shape { bottom: form.bottom, top: form.top, height: form.height, tolerance }
   var stack = Stack<Int>.new(Surface.cone(form.bottom, form.top, form.height), tolerance)
-  for radius in sizes {
+  for radius in sizes[..first] { _ = try_add(edit stack, radius) }
+  for radius in sizes[first..] {
     expected = shape.next_place(disks_of(stack), radius)
     actual = try_add(edit stack, radius)
     expect (actual is none) == (expected is none)
@@ -77,7 +78,7 @@ fn compare_with_model(form: Form, mix: Mix, seed: u32, fit: Fit) {
 
 test "places, parents and counts agree with the model, for every form, mix and tolerance" {
   set_time_limit(120s)
-  compare_with_model(each(Form.all), each(Mix.all), 1, each(Fit.all))
+  compare_with_model(each(Form.all), radii(each(Mix.all), 1, 30), each(Fit.all))
 }
 
 test "places, parents and counts agree with the model, for any sizes" (
@@ -87,7 +88,14 @@ test "places, parents and counts agree with the model, for any sizes" (
   fit: Fit,
 ) {
   set_time_limit(120s)
-  compare_with_model(form, mix, seed, fit)
+  compare_with_model(form, radii(mix, seed, 30), fit)
+}
+
+// Small items make a long front, of which the search looks at only a part for each place.
+test "they still agree after hundreds of small items" {
+  set_time_limit(120s)
+  sizes = radii(each(Mix.equal, :two_sizes, :similar, :wild), 1, 303).map(radius => radius / 6.0)
+  compare_with_model(each(Form.all), sizes, each(Fit.exact, :coarse), first: 300)
 }
 
 // The rest of these look for harm, on shapes and tolerances that are too awkward for the model.
