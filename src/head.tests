@@ -1,4 +1,5 @@
 import math { pi }
+import random
 
 fn equal_seeds(count: Size, spacing: F64, angle: F64 = golden_angle) -> Head<Int> {
   var head = Head<Int>.new(spacing, angle)
@@ -45,6 +46,47 @@ test "neighbors are the disks that touch in the plane" (sizes: List<u8>, is_loos
 
     expect head.pattern.neighbors[index] == expected
   }
+}
+
+// Of the older disks that one touches on a side (1 if it's counterclockwise from them, and -1 if
+// it's clockwise), the one with the least gap. This goes by their centers in the plane.
+fn Head.closest_in_plane(self, index: Size, side: F64) -> Size? {
+  newer = @pattern.placed[index]
+  var closest: Size? = none, least = @pattern.tolerance
+  for at, older in @pattern.placed[..index] {
+    (a, b) = (older.center, newer.center)
+    sine = (a.x * b.y - a.y * b.x) / (a.x.hypot(a.y) * b.x.hypot(b.y))
+    gap = (a.x - b.x).hypot(a.y - b.y) - older.disk.radius - newer.disk.radius
+    if side * sine > 1e-6 and gap < least { (closest, least) = (at, gap) }
+  }
+
+  closest
+}
+
+fn check_closest_contacts(sizes: [u8], angle: F64, tolerance: F64) {
+  var head = Head<u8>.new(pressed, angle, tolerance)
+  for size in sizes {
+    index = head.add(size, F64(size) + 1.0)
+    (left, right) = (head.closest_in_plane(index, -1.0), head.closest_in_plane(index, 1.0))
+    expect head.pattern.placed[index].parents == Parents { left, right }
+    expect head.pattern.counts().left == index - (left else index)
+    expect head.pattern.counts().right == index - (right else index)
+  }
+}
+
+// Some of these angles make straight spokes, and some of those have spirals between them.
+const angles = [golden_angle, -golden_angle, 1.0, 0.0, pi, pi / 2.0, 0.8 * pi]
+
+type Sizes = List<u8> where it.size <= 40
+
+test "parents and counts come from the closest contact on each side" (sizes: Sizes) {
+  check_closest_contacts(sizes, angles[each(0..angles.size)], each(0.0, 7.3))
+}
+
+test "they still do in a large head of mixed sizes" {
+  var rng = random.new(1)
+  sizes = List.filled_by(300, _ => u8(rng.below(30)))
+  check_closest_contacts(sizes, angles[each(0..angles.size)], each(0.0, 7.3))
 }
 
 test "bad numbers are refused" {
