@@ -47,7 +47,16 @@ internal fn Pattern.new(surface: Surface, tolerance: F64) -> Pattern<Item> {
 }
 
 // The spirals at the growing edge.
-pub fn Pattern.counts(self) -> Counts { @counts_before(@placed.size) }
+pub fn Pattern.counts(self) -> Counts {
+  claim result == @counts_of_first(@placed.size)
+
+  @counts_before(@placed.size)
+}
+
+// The counts when only the first few items had been placed. With none, there are no spirals.
+pub spec fn Pattern.counts_of_first(self, items: Int) -> Counts {
+  if 0 < items <= @placed.size { @placed[items - 1].counts } else { Counts { left: 0, right: 0 } }
+}
 
 fn Pattern.counts_before(self, index: Size) -> Counts {
   if index == 0 { Counts { left: 0, right: 0 } } else { @placed[index - 1].counts }
@@ -56,19 +65,15 @@ fn Pattern.counts_before(self, index: Size) -> Counts {
 // Every change in the counts, oldest first.
 pub fn Pattern.transitions(self) -> List<Transition> {
   claim every change in result {
-    change.index > 0 or change.before == Counts { left: 0, right: 0 }
-  }
-
-  claim every change in result {
     change.index < @placed.size
       and change.before != change.after
-      and (change.index == 0 or change.before == @placed[change.index - 1].counts)
+      and change.before == @counts_of_first(change.index)
       and change.after == @placed[change.index].counts
       and identical(change.rise, @placed[change.index].disk.rise)
   }
 
-  claim every index in 1..@placed.size {
-    if @placed[index].counts != @placed[index - 1].counts {
+  claim every index in 0..@placed.size {
+    if @placed[index].counts != @counts_of_first(index) {
       result.any(change => change.index == index)
     }
   }

@@ -1,5 +1,7 @@
 import math { pi, tau }
-import ../sunflower { Counts, Hand, Head, Pattern, Stack, Surface, apart, golden_angle, pressed }
+import ../sunflower {
+  Counts, Hand, Head, Pattern, Stack, Surface, Transition, apart, golden_angle, pressed,
+}
 
 fn stacked(surface: Surface, count: Size, radius_of: fn(Int) -> F64) -> Pattern<Int> {
   var stack = Stack<Int>.new(surface)
@@ -81,6 +83,12 @@ test "a stack gains its spirals one at a time" {
   changes = shrinking(700).transitions().last_items(8)
   expect changes[0].before == Counts { left: 8, right: 5 }
   expect changes.map(change => change.after.right) == [6, 7, 8, 9, 10, 11, 12, 13]
+}
+
+test "the first item is a transition if it reaches all the way around" {
+  changes = stacked(Surface.cylinder(10.0 / tau, 1000.0), 1, _ => 5.0).transitions()
+  (before, after) = (Counts { left: 0, right: 0 }, Counts { left: 1, right: 1 })
+  expect changes == [Transition { index: 0, rise: 5.0, before, after }]
 }
 
 test "replaying the transitions gives every item's counts" {
