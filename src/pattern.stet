@@ -42,6 +42,15 @@ pub type Pattern<Item: Owned> {
     every other in others { other < @placed.size and other != index }
   }
 
+  // They're listed oldest first, and only once, even if they touch both ways around.
+  claim every others in @neighbors { is_ascending(others) }
+
+spec fn is_ascending(items: [Size]) -> Bool {
+  every later in 0..items.size {
+    every at in 0..later { items[at] < items[later] }
+  }
+}
+
 internal fn Pattern.new(surface: Surface, tolerance: F64) -> Pattern<Item> {
   Pattern { surface, tolerance }
 }
@@ -126,11 +135,28 @@ pub fn Pattern.spirals(self, hand: Hand) -> List<List<Size>> {
 // The numbers of the items that a new disk would touch, oldest first.
 internal fn Pattern.touched_by(self, disk: Disk) -> List<Size> {
   claim @is_all_touched_by(disk, result)
+  claim is_ascending(result)
 
   lowest = disk.rise - disk.radius - @tolerance
   var touched = List<Size>()
   for index in reverse 0..@placed.size {
-    if @crests[index] < lowest { break }
+    invariant every item in touched {
+      index <= item < @placed.size and @surface.touches(@placed[item].disk, disk, @tolerance)
+    }
+
+    invariant every item in index..@placed.size {
+      if @surface.touches(@placed[item].disk, disk, @tolerance) { touched.has(item) }
+    }
+
+    invariant every later in 0..touched.size {
+      every at in 0..later { touched[at] > touched[later] }
+    }
+
+    if @crests[index] < lowest {
+      prove every item in 0..=index { not (@placed[item].disk.top() >= lowest) }
+      break
+    }
+
     if @surface.touches(@placed[index].disk, disk, @tolerance) { touched.push(index) }
   }
 
@@ -163,7 +189,7 @@ internal fn Pattern.add(
   parents: Parents,
   counts: Counts,
 ) {
-  proved require @is_all_touched_by(disk, touched)
+  proved require @is_all_touched_by(disk, touched), is_ascending(touched)
   claim @extends(old self, old item, disk.radius)
   claim identical(@placed[old @placed.size].disk, disk)
 
@@ -183,15 +209,21 @@ internal fn Pattern.add(
 // Adds a list of neighbors for a new item, and adds that item to each of theirs.
 fn join(edit neighbors: List<List<Size>>, take touched: List<Size>) {
   require every older in touched { older < neighbors.size }
+  proved require is_ascending(touched)
   claim neighbors.size == old neighbors.size + 1 and neighbors[old neighbors.size] == old touched
   claim every index, before in old neighbors {
-    every other: Size {
-      neighbors[index].has(other)
-        == (before.has(other) or (other == old neighbors.size and (old touched).has(index)))
-    }
+    neighbors[index]
+      == if (old touched).has(index) { before + [old neighbors.size] } else { before }
   }
 
-  for older in touched { neighbors[older].push(neighbors.size) }
+  for at, older in touched {
+    invariant neighbors.size == old neighbors.size
+    invariant every index, before in old neighbors {
+      neighbors[index] == if touched[..at].has(index) { before + [neighbors.size] } else { before }
+    }
+
+    neighbors[older].push(neighbors.size)
+  }
 
   neighbors.push(touched)
 }
