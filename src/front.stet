@@ -8,7 +8,7 @@ import math { tau }
 import ./counts { Counts, Parents }
 import ./surface { Disk, Surface, shorter_way }
 
-type Stop {
+internal data Stop {
   item: Size,
   disk: Disk,
   // How many full turns to add to the disk's angle. Keeping these apart stops rounding errors from
@@ -20,23 +20,22 @@ type Stop {
 internal type Front {
   internal readonly surface: Surface,
   internal readonly tolerance: F64,
-  stops: List<Stop> = [],
+  internal readonly stops: List<Stop> = [],
 }
   // Each disk really touches the next, unless there's bare rim between them.
   claim every at in 0..@stops.size {
-    is_linked(
-      @surface,
-      @tolerance,
-      @stops[at],
-      @stops[if at + 1 == @stops.size { 0 } else { at + 1 }],
-    )
+    is_linked(@surface, @tolerance, @stops[at], @stops[next_around(at, @stops.size)])
   }
 
+internal spec fn next_around(at: Int, size: Int) -> Int {
+  if at + 1 == size { 0 } else { at + 1 }
+}
+
 spec fn is_linked(surface: Surface, tolerance: F64, stop: Stop, next: Stop) -> Bool {
-  stop.is_followed_by_rim
-    or surface.touches(stop.disk, next.disk, tolerance)
-    or surface.touches(next.disk, stop.disk, tolerance)
-    or (identical(stop.disk, next.disk) and surface.is_ringed_by(stop.disk, tolerance))
+  if stop.is_followed_by_rim { return true }
+  if stop.item < next.item { return surface.touches(stop.disk, next.disk, tolerance) }
+  if next.item < stop.item { return surface.touches(next.disk, stop.disk, tolerance) }
+  surface.is_ringed_by(stop.disk, tolerance)
 }
 
 // What supports one side of a new disk. The position is that of the last stop on that side that
@@ -70,16 +69,37 @@ fn Front.stop_at(self, position: Int) -> Stop {
 // from one left spiral to the next, and a step down does the opposite. A level step, as in a row of
 // a honeycomb, does both. There are no spirals until the contacts go all the way around.
 internal fn Front.counts(self) -> Counts {
+  claim @has_counts(result)
+
   if @stops.any(stop => stop.is_followed_by_rim) { return Counts { left: 0, right: 0 } }
 
   var counts = Counts { left: 0, right: 0 }
   for position, stop in @stops {
+    invariant counts.left == range_list(0, position).count(at => @climb_after(at) >= -@tolerance)
+    invariant counts.right == range_list(0, position).count(at => @climb_after(at) <= @tolerance)
+
+    proof wraps_around(position, @stops.size)
     climb = @stop_at(position + 1).disk.rise - stop.disk.rise
     if climb >= -@tolerance { counts.left += 1 }
     if climb <= @tolerance { counts.right += 1 }
   }
 
   counts
+}
+
+internal spec fn Front.has_counts(self, counts: Counts) -> Bool {
+  if any stop in @stops { stop.is_followed_by_rim } {
+    return counts.left == 0 and counts.right == 0
+  }
+
+  steps = range_list(0, @stops.size)
+  counts.left == steps.count(at => @climb_after(at) >= -@tolerance)
+    and counts.right == steps.count(at => @climb_after(at) <= @tolerance)
+}
+
+spec fn Front.climb_after(self, at: Int) -> F64 {
+  if not (0 <= at < @stops.size) { return 0.0 }
+  @stops[next_around(at, @stops.size)].disk.rise - @stops[at].disk.rise
 }
 
 // The outermost lower disks that a new one touches on each side. Its right spiral comes up from the
@@ -97,6 +117,15 @@ internal fn Front.parents(self, disk: Disk) -> Parents {
 
 // Adds a disk that rests on the front, in place of all that lies between its outermost supports.
 internal fn Front.add(edit self, item: Size, disk: Disk) {
+  proved require every stop in @stops { stop.item < item }
+  claim identical(@surface, old @surface) and identical(@tolerance, old @tolerance)
+  claim @stops.size > 0 and @stops[0].item == item and identical(@stops[0].disk, disk)
+  claim every at in 1..@stops.size {
+    any kept in old @stops {
+      kept.item == @stops[at].item and identical(kept.disk, @stops[at].disk)
+    }
+  }
+
   is_ring = @surface.is_ringed_by(disk, @tolerance)
   if is_ring or @stops.is_empty() {
     @stops = [Stop { item, disk, turns: 0, is_followed_by_rim: not is_ring }]
@@ -124,13 +153,19 @@ internal fn Front.add(edit self, item: Size, disk: Disk) {
 fn Front.stretch(self, first: Int, last: Int) -> List<Stop> {
   require first <= last, @stops.size > 0
   claim result.size == last - first + 1
-  claim identical(result[0].disk, @stops[first.floor_mod(@stops.size)].disk)
-  claim identical(result[result.size - 1].disk, @stops[last.floor_mod(@stops.size)].disk)
+  claim every at, stop in result {
+    is_same_but_for_turns(stop, @stops[(first + at).floor_mod(@stops.size)])
+  }
+
   claim every at in 1..result.size { is_linked(@surface, @tolerance, result[at - 1], result[at]) }
 
   var stops: List<Stop> = [@stop_at(first)]
   for position in first..last {
-    invariant is_same_but_for_turns(stops[stops.size - 1], @stops[position.floor_mod(@stops.size)])
+    invariant stops.size == position - first + 1
+    invariant every at, stop in stops {
+      is_same_but_for_turns(stop, @stops[(first + at).floor_mod(@stops.size)])
+    }
+
     invariant every at in 1..stops.size {
       is_linked(@surface, @tolerance, stops[at - 1], stops[at])
     }
@@ -147,7 +182,7 @@ proof fn wraps_around(position: Int, size: Int) {
 
   spec at = position.floor_mod(size)
   claim (position + size).floor_mod(size) == at
-  claim (position + 1).floor_mod(size) == if at + 1 == size { 0 } else { at + 1 }
+  claim (position + 1).floor_mod(size) == next_around(at, size)
 }
 
 spec fn is_same_but_for_turns(a: Stop, b: Stop) -> Bool {

@@ -192,6 +192,7 @@ internal fn Pattern.add(
   proved require @is_all_touched_by(disk, touched), is_ascending(touched)
   claim @extends(old self, old item, disk.radius)
   claim identical(@placed[old @placed.size].disk, disk)
+  claim @placed[old @placed.size].parents == parents and @placed[old @placed.size].counts == counts
 
   join(edit @neighbors, touched)
 

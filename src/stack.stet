@@ -1,6 +1,6 @@
 // Stacks disks on a cylinder or a cone, each in the lowest gap that's open to it.
 
-import ./front { Front }
+import ./front { Front, next_around }
 import ./pattern { Pattern }
 import ./resting { resting_place }
 import ./surface { Disk, Surface, is_length }
@@ -15,6 +15,30 @@ pub type Stack<Item: Owned> { pub readonly pattern: Pattern<Item>, front: Front 
     every older in 0..newer {
       not overlaps(@pattern.surface, @pattern.tolerance, @pattern.placed[older].disk, placed.disk)
     }
+  }
+
+  // The front is made of placed items, and starts at the newest.
+  claim identical(@front.surface, @pattern.surface)
+    and identical(@front.tolerance, @pattern.tolerance)
+  claim every stop in @front.stops {
+    stop.item < @pattern.placed.size and identical(stop.disk, @pattern.placed[stop.item].disk)
+  }
+
+  claim @pattern.placed.size == 0
+    or (@front.stops.size > 0 and @front.stops[0].item == @pattern.placed.size - 1)
+
+  // The newest item's counts are those of the steps along the front.
+  claim @front.has_counts(@pattern.counts_of_first(@pattern.placed.size))
+
+  // Each step is between neighbors, or around an item that touches itself.
+  claim every at, stop in @front.stops {
+    next = @front.stops[next_around(at, @front.stops.size)]
+    stop.is_followed_by_rim
+      or if stop.item == next.item {
+        @pattern.surface.is_ringed_by(stop.disk, @pattern.tolerance)
+      } else {
+        @pattern.neighbors[stop.item].has(next.item)
+      }
   }
 
 // A tolerance must be finite, and coarse enough that rounding can't use it up.
@@ -71,10 +95,15 @@ pub fn Stack.add(edit self, take item: Item, radius: F64) -> Size fails StackErr
   // The search only looked at nearby parts of the front. This checks its answer against everything.
   is_free = touched.all(older => surface.gap(@pattern.placed[older].disk, disk) >= -tolerance)
   if not (is_free and surface.holds(disk, tolerance)) { panic("a resting place must be free") }
+  prove every older in 0..index {
+    not overlaps(surface, tolerance, @pattern.placed[older].disk, disk)
+  }
 
   parents = @front.parents(disk)
   @front.add(index, disk)
+  spec before = @pattern.placed
   @pattern.add(item, disk, touched, parents, @front.counts())
+  prove every older in 0..index { identical(@pattern.placed[older].disk, before[older].disk) }
   index
 }
 
