@@ -22,17 +22,33 @@ internal type Front {
   internal readonly tolerance: F64,
   internal readonly stops: List<Stop> = [],
 }
-  // Each disk really touches the next, unless there's bare rim between them.
+  // Each disk really touches the next, unless both are on the rim and it's bare between them.
   claim every at in 0..@stops.size {
     is_linked(@surface, @tolerance, @stops[at], @stops[next_around(at, @stops.size)])
   }
+
+  // There's at most one stretch of bare rim.
+  claim every at in 0..@stops.size {
+    every other in 0..at {
+      not (@stops[at].is_followed_by_rim and @stops[other].is_followed_by_rim)
+    }
+  }
+
+spec fn stands_on_rim(disk: Disk, tolerance: F64) -> Bool { disk.rise - disk.radius <= tolerance }
+
+internal spec fn Front.has_bare_rim(self) -> Bool {
+  any stop in @stops { stop.is_followed_by_rim }
+}
 
 internal spec fn next_around(at: Int, size: Int) -> Int {
   if at + 1 == size { 0 } else { at + 1 }
 }
 
 spec fn is_linked(surface: Surface, tolerance: F64, stop: Stop, next: Stop) -> Bool {
-  if stop.is_followed_by_rim { return true }
+  if stop.is_followed_by_rim {
+    return stands_on_rim(stop.disk, tolerance) and stands_on_rim(next.disk, tolerance)
+  }
+
   if stop.item < next.item { return surface.touches(stop.disk, next.disk, tolerance) }
   if next.item < stop.item { return surface.touches(next.disk, stop.disk, tolerance) }
   surface.is_ringed_by(stop.disk, tolerance)
@@ -88,9 +104,7 @@ internal fn Front.counts(self) -> Counts {
 }
 
 internal spec fn Front.has_counts(self, counts: Counts) -> Bool {
-  if any stop in @stops { stop.is_followed_by_rim } {
-    return counts.left == 0 and counts.right == 0
-  }
+  if @has_bare_rim() { return counts.left == 0 and counts.right == 0 }
 
   steps = range_list(0, @stops.size)
   counts.left == steps.count(at => @climb_after(at) >= -@tolerance)
@@ -126,8 +140,23 @@ internal fn Front.add(edit self, item: Size, disk: Disk) {
     }
   }
 
+  // Once the contacts go all the way around, they always do.
+  claim if @has_bare_rim() { old @stops.size == 0 or (old self).has_bare_rim() }
+
+  // The front goes over the new disk's contacts, and never past one. So it touches none that are
+  // left but the two beside it, and has no bare rim instead of a contact with one of those.
+  claim if @surface.is_ringed_by(disk, @tolerance) { @stops.size == 1 and not @has_bare_rim() }
+  claim every at in 1..@stops.size {
+    if @surface.touches(@stops[at].disk, disk, @tolerance) {
+      (at == 1 and not @stops[0].is_followed_by_rim)
+        or (at == @stops.size - 1 and not @stops[at].is_followed_by_rim)
+    }
+  }
+
   is_ring = @surface.is_ringed_by(disk, @tolerance)
+  is_on_rim = disk.rise - disk.radius <= @tolerance
   if is_ring or @stops.is_empty() {
+    if not (is_ring or is_on_rim) { panic("the first disk is on the rim, unless it's a ring") }
     @stops = [Stop { item, disk, turns: 0, is_followed_by_rim: not is_ring }]
     return
   }
@@ -137,13 +166,45 @@ internal fn Front.add(edit self, item: Size, disk: Disk) {
   rightmost = contacts.max() else panic("a new disk touches the front")
   var left = Support { position: leftmost, is_rim: false }
   var right = Support { position: rightmost, is_rim: false }
-  if disk.rise - disk.radius <= @tolerance and @rim_under(disk) is some(before) {
+  if is_on_rim and @rim_under(disk) is some(before) {
     if before < left.position { left = Support { position: before, is_rim: true } }
     if before >= right.position { right = Support { position: before + 1, is_rim: true } }
   }
 
   proof wraps_around(left.position, @stops.size)
+  proof wraps_around(right.position - 1, @stops.size)
   var stops = @stretch(right.position, left.position + @stops.size)
+
+  // Every contact is within the supports, so one that's kept is at an end of the stretch.
+  prove every at, stop in stops {
+    if @surface.touches(stop.disk, disk, @tolerance) {
+      (at == 0 and not right.is_rim) or (at == stops.size - 1 and not left.is_rim)
+    }
+  } by {
+    prove every contact in contacts {
+      if contact.floor_mod(@stops.size) == (right.position + at).floor_mod(@stops.size) {
+        right.position + at <= contact or right.position + at >= contact + @stops.size
+      }
+    } by {
+      repeats_each_turn(contact, right.position + at, @stops.size)
+    }
+  }
+
+  // The stretch is too short to hold the bare rim twice, or again if the new disk is on it.
+  prove every at in 0..stops.size - 1 {
+    if stops[at].is_followed_by_rim {
+      not left.is_rim
+        and not right.is_rim
+        and every other in 0..at { not stops[other].is_followed_by_rim }
+    }
+  } by {
+    repeats_each_turn(right.position + at, left.position, @stops.size)
+    repeats_each_turn(right.position + at, right.position - 1, @stops.size)
+    prove every other in 0..at { not stops[other].is_followed_by_rim } by {
+      repeats_each_turn(right.position + at, right.position + other, @stops.size)
+    }
+  }
+
   stops[stops.size - 1].is_followed_by_rim = left.is_rim
   @stops = [Stop { item, disk, turns: 0, is_followed_by_rim: right.is_rim }] + stops
 }
@@ -185,6 +246,11 @@ proof fn wraps_around(position: Int, size: Int) {
   claim (position + 1).floor_mod(size) == next_around(at, size)
 }
 
+proof fn repeats_each_turn(a: Int, b: Int, size: Int) {
+  require size > 0
+  claim if a.floor_mod(size) == b.floor_mod(size) { a == b or a >= b + size or b >= a + size }
+}
+
 spec fn is_same_but_for_turns(a: Stop, b: Stop) -> Bool {
   identical(a, Stop { ..b, turns: a.turns })
 }
@@ -197,12 +263,25 @@ fn Front.contacts(self, disk: Disk) -> List<Int> {
       and @surface.touches(@stops[position.floor_mod(@stops.size)].disk, disk, @tolerance)
   }
 
+  claim every index, stop in @stops {
+    if @surface.touches(stop.disk, disk, @tolerance) {
+      any position in result { position.floor_mod(@stops.size) == index }
+    }
+  }
+
   var positions = List<Int>()
   for index, stop in @stops {
+    invariant every earlier in 0..index {
+      if @surface.touches(@stops[earlier].disk, disk, @tolerance) {
+        any position in positions { position.floor_mod(@stops.size) == earlier }
+      }
+    }
+
     if not @surface.touches(stop.disk, disk, @tolerance) { continue }
 
     sweep = shorter_way(stop.disk.angle - disk.angle)
     nearest = index + @stops.size * whole_turns(disk.angle + sweep - @disk_at(index).angle)
+    prove nearest.floor_mod(@stops.size) == index
     positions.push(nearest)
 
     is_to_the_right = sweep > 0.0
@@ -216,6 +295,10 @@ fn Front.contacts(self, disk: Disk) -> List<Int> {
 
 // The position of the stop before the stretch of bare rim that's straight below a disk.
 fn Front.rim_under(self, disk: Disk) -> Int? {
+  claim if result is some(position) {
+    @stops.size > 0 and @stops[position.floor_mod(@stops.size)].is_followed_by_rim
+  }
+
   for index, stop in @stops {
     if not stop.is_followed_by_rim { continue }
 
