@@ -5,7 +5,7 @@
 // `size` is the disk at position 0 again, one turn further around.
 
 import math { tau }
-import ./counts { Counts, Parents }
+import ./counts { Counts, Hand, Parents }
 import ./surface { Disk, Surface, shorter_way }
 
 internal data Stop {
@@ -119,6 +119,16 @@ spec fn Front.climb_after(self, at: Int) -> F64 {
 // The outermost lower disks that a new one touches on each side. Its right spiral comes up from the
 // left.
 internal fn Front.parents(self, disk: Disk) -> Parents {
+  claim every hand: Hand {
+    if result.on(hand) is some(parent) {
+      any stop in @stops {
+        stop.item == parent
+          and stop.disk.rise < disk.rise - @tolerance
+          and @surface.touches(stop.disk, disk, @tolerance)
+      }
+    }
+  }
+
   lower = @contacts(disk).filter(position => @disk_at(position).rise < disk.rise - @tolerance)
 
   on_left = lower.filter(position => @disk_at(position).angle < disk.angle)

@@ -45,6 +45,15 @@ pub type Pattern<Item: Owned> {
   // They're listed oldest first, and only once, even if they touch both ways around.
   claim every others in @neighbors { is_ascending(others) }
 
+  // An item's parents are older items that it touches.
+  claim every index in 0..@placed.size {
+    every hand: Hand {
+      if @placed[index].parents.on(hand) is some(parent) {
+        parent < index and @surface.touches(@placed[parent].disk, @placed[index].disk, @tolerance)
+      }
+    }
+  }
+
 spec fn is_ascending(items: [Size]) -> Bool {
   every later in 0..items.size {
     every at in 0..later { items[at] < items[later] }
@@ -190,6 +199,10 @@ internal fn Pattern.add(
   counts: Counts,
 ) {
   proved require @is_all_touched_by(disk, touched), is_ascending(touched)
+  proved require every hand: Hand {
+    if parents.on(hand) is some(parent) { touched.has(parent) }
+  }
+
   claim @extends(old self, old item, disk.radius)
   claim identical(@placed[old @placed.size].disk, disk)
   claim @placed[old @placed.size].parents == parents and @placed[old @placed.size].counts == counts

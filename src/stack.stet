@@ -1,5 +1,6 @@
 // Stacks disks on a cylinder or a cone, each in the lowest gap that's open to it.
 
+import ./counts { Hand }
 import ./front { Front, next_around }
 import ./pattern { Pattern }
 import ./resting { resting_place }
@@ -78,6 +79,16 @@ pub fn Stack.add(edit self, take item: Item, radius: F64) -> Size fails StackErr
   claim if fails { identical(self, old self) }
   claim if succeeds {
     result == old @pattern.placed.size and @pattern.extends(old @pattern, old item, radius)
+  }
+
+  // Spirals climb, so a level contact isn't a parent.
+  claim if succeeds {
+    placed = @pattern.placed
+    every hand: Hand {
+      if placed[result].parents.on(hand) is some(parent) {
+        placed[parent].disk.rise < placed[result].disk.rise - @pattern.tolerance
+      }
+    }
   }
 
   (surface, tolerance) = (@pattern.surface, @pattern.tolerance)
