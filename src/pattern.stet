@@ -126,8 +126,36 @@ pub fn Pattern.zones(self) -> List<Zone> {
 // The spirals of one hand, each as the numbers of a chain of touching items, oldest first. Where a
 // spiral forks, the item at the fork also starts the new branch.
 pub fn Pattern.spirals(self, hand: Hand) -> List<List<Size>> {
+  claim every spiral in result { @is_traced(spiral, hand, @placed.size) }
+  claim every spiral in result {
+    every at in 1..spiral.size {
+      spiral[at - 1] < spiral[at] and @neighbors[spiral[at]].has(spiral[at - 1])
+    }
+  }
+
+  // Each step from a parent is drawn just once, and a spiral is never broken in two.
+  claim every index in 0..@placed.size {
+    times_reached(result, index) == if @placed[index].parents.on(hand) is none { 0 } else { 1 }
+  }
+
+  claim every spiral in result {
+    every other in result { other[0] != spiral[spiral.size - 1] }
+  }
+
   var spirals = List<List<Size>>(), ending_at = Map<Size, Size>()
   for index, placed in @placed {
+    invariant every spiral in spirals { @is_traced(spiral, hand, index) }
+    invariant every end, at in ending_at {
+      at < spirals.size and spirals[at][spirals[at].size - 1] == end
+    }
+
+    invariant every at, spiral in spirals { ending_at.get(spiral[spiral.size - 1]) == at }
+    invariant every spiral in spirals { not ending_at.has(spiral[0]) }
+    invariant every item in 0..@placed.size {
+      times_reached(spirals, item)
+        == if item >= index or @placed[item].parents.on(hand) is none { 0 } else { 1 }
+    }
+
     parent = placed.parents.on(hand) else continue
     if ending_at.swap_remove(parent) is some(spiral) {
       spirals[spiral].push(index)
@@ -139,6 +167,18 @@ pub fn Pattern.spirals(self, hand: Hand) -> List<List<Size>> {
   }
 
   spirals
+}
+
+// Whether a spiral goes from parent to child, among the first few items.
+pub spec fn Pattern.is_traced(self, spiral: [Size], hand: Hand, items: Int) -> Bool {
+  spiral.size >= 2
+    and (every item in spiral { item < items and item < @placed.size })
+    and every at in 1..spiral.size { @placed[spiral[at]].parents.on(hand) == spiral[at - 1] }
+}
+
+// How many times some spirals lead to an item, which leaves out those that start at it.
+pub spec fn times_reached(spirals: [List<Size>], item: Size) -> Int {
+  spirals.sum(spiral => spiral[min(1, spiral.size)..].count_of(item))
 }
 
 // The numbers of the items that a new disk would touch, oldest first.
