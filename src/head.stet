@@ -2,7 +2,7 @@
 // one before, and further from the center.
 
 import math { pi, tau }
-import ./counts { Counts, Parents }
+import ./counts { Counts, Hand, Parents }
 import ./pattern { Pattern }
 import ./surface { Disk, Surface, is_length, shorter_way }
 
@@ -64,6 +64,15 @@ pub fn Head.add(edit self, take item: Item, radius: F64) -> Size fails HeadError
     }
   }
 
+  // Its parents are its closest contacts on each side, and each count is the step back to one.
+  claim if succeeds {
+    (parents, disk) = (@pattern.placed[result].parents, @pattern.placed[result].disk)
+    (old self).is_closest(parents.left, :left, result, disk, @pattern.neighbors[result])
+      and (old self).is_closest(parents.right, :right, result, disk, @pattern.neighbors[result])
+      and @pattern.counts().left == result - (parents.left else result)
+      and @pattern.counts().right == result - (parents.right else result)
+  }
+
   if not is_length(radius) { fail :bad_radius }
 
   // Each item has a ring whose area is in proportion to its own, and is centered halfway through
@@ -73,22 +82,56 @@ pub fn Head.add(edit self, take item: Item, radius: F64) -> Size fails HeadError
   disk = Disk { angle: (F64(index) * @angle).floor_mod(tau), rise, radius }
   touched = @pattern.touched_by(disk)
 
-  parents = Parents { left: @nearest(disk, touched, -1.0), right: @nearest(disk, touched, 1.0) }
+  parents = Parents { left: @nearest(disk, touched, :left), right: @nearest(disk, touched, :right) }
   counts = Counts { left: count_from(parents.left, index), right: count_from(parents.right, index) }
   @pattern.add(item, disk, touched, parents, counts)
   @area += radius * radius
   index
 }
 
-// Of the touched items that a new disk is counterclockwise from (for a `direction` of 1) or
-// clockwise from (for -1), the one that it presses hardest.
-fn Head.nearest(self, disk: Disk, touched: [Size], direction: F64) -> Size? {
+// Of the touched items that a new disk is counterclockwise from (for a right spiral) or clockwise
+// from (for a left one), the one that it presses hardest.
+fn Head.nearest(self, disk: Disk, touched: [Size], hand: Hand) -> Size? {
+  claim @is_closest(result, hand, @pattern.placed.size, disk, touched)
+
   on_side = touched.filter(older => {
-    sweep = direction * shorter_way(F64(@pattern.placed.size - older) * @angle)
-    straight < sweep < pi - straight
+    sweep = shorter_way(F64(@pattern.placed.size - older) * @angle)
+    straight < (if hand is :right { sweep } else { -sweep }) < pi - straight
   })
 
   try on_side.min_by(older => @pattern.surface.gap(@pattern.placed[older].disk, disk))
+}
+
+// Whether `parent` has the least gap of an item's contacts on one hand, or is none for lack of any.
+spec fn Head.is_closest(
+  self,
+  parent: Size?,
+  hand: Hand,
+  index: Size,
+  disk: Disk,
+  contacts: [Size],
+) -> Bool {
+  closest = parent else return every older in contacts { not winds(hand, index - older, @angle) }
+  contacts.has(closest) and winds(hand, index - closest, @angle) and every older in contacts {
+    not (winds(hand, index - older, @angle) and @gap_to(older, disk) < @gap_to(closest, disk))
+  }
+}
+
+spec fn Head.gap_to(self, item: Size, disk: Disk) -> F64 {
+  if item < @pattern.placed.size {
+    @pattern.surface.gap(@pattern.placed[item].disk, disk)
+  } else {
+    0.0
+  }
+}
+
+// Whether a line between items that are some steps apart goes around as a spiral of one hand does.
+spec fn winds(hand: Hand, steps: Int, angle: F64) -> Bool {
+  sweep = shorter_way(F64(steps) * angle)
+  match hand {
+    :left => straight < -sweep < pi - straight
+    :right => straight < sweep < pi - straight
+  }
 }
 
 // If an item follows the one 13 before it along a spiral, the 12 between are on 12 others.

@@ -246,6 +246,7 @@ internal fn Pattern.add(
   claim @extends(old self, old item, disk.radius)
   claim identical(@placed[old @placed.size].disk, disk)
   claim @placed[old @placed.size].parents == parents and @placed[old @placed.size].counts == counts
+  claim @neighbors[old @placed.size] == old touched
 
   join(edit @neighbors, touched)
 
