@@ -124,8 +124,12 @@ fn grow(edge: Edge, mix: Mix, seed: u32, fineness: Fineness, count: Size) -> Sta
 
 fn check_for_harm(edge: Edge, mix: Mix, seed: u32, fineness: Fineness) {
   stack = grow(edge, mix, seed, fineness, 60)
-  (disks, tolerance) = (disks_of(stack), stack.pattern.tolerance)
-  shape = Shape { bottom: edge.bottom, top: edge.top, height: edge.height, tolerance }
+  tolerance = stack.pattern.tolerance
+  check_stack(Shape { bottom: edge.bottom, top: edge.top, height: edge.height, tolerance }, stack)
+}
+
+fn check_stack(shape: Shape, stack: Stack<Int>) {
+  (disks, tolerance) = (disks_of(stack), shape.tolerance)
   expect not disks.is_empty()
   for index, disk in disks {
     expect shape.holds(disk, tolerance) and 0.0 <= disk.angle < tau
@@ -211,4 +215,17 @@ test "any numbers at all are placed or refused, and never cause a panic" (
 
     expect index == before.size and disks_of(stack)[..index] == before
   }
+}
+
+// With measures in tenths, as a jeweler might give, a gap is often exactly the tolerance. Rounding
+// then decides whether it's a contact, and each part of the package has to cope with either answer.
+type Tenths = u8 where 10 <= it <= 30
+type Beads = List<Tenths> where 1 <= it.size <= 4
+
+test "gaps of exactly the tolerance do no harm" (around: u8, beads: Beads, is_fine: Bool) {
+  radius = (6.0 + F64(around) / 10.0) / tau
+  tolerance = if is_fine { 0.05 } else { 0.1 }
+  var stack = Stack<Int>.new(Surface.cylinder(radius, 300.0), tolerance)
+  for index in 0..40 { _ = stack.add(index, F64(beads[index % beads.size]) / 10.0) }
+  check_stack(Shape { bottom: radius, top: radius, height: 300.0, tolerance }, stack)
 }
