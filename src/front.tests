@@ -31,6 +31,13 @@ test "a disk on the rim can join the left end of a row" {
   expect front.outline() == "1 0 _"
 }
 
+test "a disk that's off the rim by less than the tolerance is on it" {
+  var front = Front.new(Surface.cylinder(10.0 / tau, 100.0), 0.01)
+  front.put(0, 0.0, 1.0, 1.0)
+  front.put(1, 2.0, 1.009, 1.0)
+  expect front.outline() == "1 _ 0"
+}
+
 test "a disk that touches another both ways around rests on it alone" {
   var front = on_tube()
   front.put(0, 0.0, 3.0, 3.0)

@@ -89,6 +89,11 @@ test "they still do in a large head of mixed sizes" {
   check_closest_contacts(sizes, angles[each(0..angles.size)], each(0.0, 7.3))
 }
 
+test "a spoke that's only slightly bent is a spiral" {
+  expect equal_seeds(300, pressed, pi / 2.0 + 1e-7).pattern.counts() == Counts { left: 0, right: 4 }
+  expect equal_seeds(300, pressed, pi / 2.0 - 1e-7).pattern.counts() == Counts { left: 4, right: 0 }
+}
+
 test "bad numbers are refused" {
   bad = each(-1.0, 1e60, F64.infinity(), F64.nan())
   expect Head<Int>.new(bad) fails :bad_spacing

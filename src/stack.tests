@@ -70,6 +70,19 @@ test "a stack can start from a cone's tip" {
   expect stack.pattern.placed[2].disk.angle.is_near(pi, 1e-6)
 }
 
+test "the default tolerance is a billionth of the widest radius, or the finest that's allowed" {
+  cone = each(Surface.cone(2.0, 7.0, 12.0), Surface.cone(7.0, 2.0, 12.0))
+  expect Stack<Int>.new(cone).pattern.tolerance.is_near(7e-9, 1e-18)
+  expect Stack<Int>.new(Surface.cylinder(1.0, 1e6)).pattern.tolerance.is_near(1e-7, 1e-16)
+}
+
+test "the finest tolerance is 1e-13 of the length or the widest circumference" {
+  (surface, finest) =
+    each((Surface.cylinder(1.0, 100.0), 1e-11), (Surface.cone(0.0, 100.0 / tau, 1.0), 1e-11))
+  expect Stack<Int>.new(surface, 1.01 * finest) succeeds
+  expect Stack<Int>.new(surface, 0.99 * finest) fails BadTolerance { .. }
+}
+
 test "bad numbers are refused" {
   bad = each(-1.0, 0.0, F64.infinity(), F64.nan())
   expect on_tube([bad]) fails :bad_radius

@@ -9,6 +9,11 @@ test "a measure that's negative, extreme or not a number is refused" {
   expect Surface.cone(1.0, 2.0, bad) fails BadSurface {}
 }
 
+test "a length may be from 1e-50 to 1e50" {
+  expect is_length(1e-50) and is_length(1e50)
+  expect not is_length(0.99e-50) and not is_length(1.01e50)
+}
+
 test "a surface with no area is refused" {
   expect Surface.cylinder(0.0, 1.0) fails BadSurface {}
   expect Surface.cylinder(1.0, 0.0) fails BadSurface {}
@@ -54,6 +59,11 @@ test "a step to another center leads there, and is as long as the gap" {
   sweep = (to.angle - from.angle).abs()
   expect (surface.sweep_to(from, to.rise, distance) else 0.0).is_near(sweep, 1e-7)
   expect surface.widest_sweep(from.rise, distance) >= sweep - 1e-12
+}
+
+test "a contact just past a tip stays on its own side" {
+  (flat, side) = (Surface.cone(0.0, 8.0, 0.0), each(-1.0, 1.0))
+  expect side * flat.heading(dot(0.0, 1.0), dot(side * (pi + 1e-6), 1.0)).right > 0.0
 }
 
 test "a disk's floor is the rim, or where it first fits around a widening cone" {

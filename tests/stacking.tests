@@ -11,6 +11,7 @@ table Form      | bottom: F64 | top: F64   | height: F64 {
   spire         | 1.5         | 0.0        | 12.0
   roof          | 4.0         | 0.0        | 2.0
   horn          | 0.0         | 4.0        | 30.0
+  trumpet       | 0.0         | 9.0        | 18.0
   funnel        | 0.0         | 8.0        | 5.0
   bowl          | 1.0         | 8.0        | 8.0
   flat_outward  | 0.5         | 8.0        | 0.0
