@@ -45,6 +45,11 @@ pub type Pattern<Item: Owned> {
   // They're listed oldest first, and only once, even if they touch both ways around.
   claim every others in @neighbors { is_ascending(others) }
 
+  // An item's center is where its disk is.
+  claim every placed in @placed {
+    identical(placed.center, @surface.point_at(placed.disk.angle, placed.disk.rise))
+  }
+
   // An item's parents are older items that it touches.
   claim every index in 0..@placed.size {
     every hand: Hand {
@@ -96,7 +101,9 @@ pub fn Pattern.transitions(self) -> List<Transition> {
     }
   }
 
-  claim every at in 1..result.size { result[at - 1].index < result[at].index }
+  claim every later in 0..result.size {
+    every at in 0..later { result[at].index < result[later].index }
+  }
 
   var transitions = List<Transition>()
   for index, placed in @placed {
@@ -112,15 +119,58 @@ pub fn Pattern.transitions(self) -> List<Transition> {
 // The families of spirals that emerged, oldest first. These are the stretches between transitions
 // that lasted for more items than they have spirals.
 pub fn Pattern.zones(self) -> List<Zone> {
+  claim every zone in result { @is_zone(zone) }
+  claim every zone: Zone {
+    if @is_zone(zone) { result.has(zone) }
+  }
+
+  claim every at in 1..result.size { result[at - 1].last < result[at].first }
+
   transitions = @transitions()
   var zones = List<Zone>()
   for at, transition in transitions {
+    invariant every zone in zones {
+      @is_zone(zone) and (at == transitions.size or zone.last < transitions[at].index)
+    }
+
+    invariant every zone: Zone {
+      if @is_zone(zone) and (at == transitions.size or zone.first < transitions[at].index) {
+        zones.has(zone)
+      }
+    }
+
     end = transitions.get(at + 1)?.index else @placed.size
+    prove every index in transition.index + 1..end {
+      @placed[index].counts == @placed[index - 1].counts
+    }
+
+    proof @stays_the_same(transition.index, end - 1)
     zone = Zone { first: transition.index, last: end - 1, counts: transition.after }
+    prove every other: Zone {
+      if @is_zone(other) and transition.index <= other.first < end { other == zone }
+    }
+
     if zone.is_settled() { zones.push(zone) }
   }
 
   zones
+}
+
+// Whether these are all the items in a row that have some counts, and outnumber those spirals.
+pub spec fn Pattern.is_zone(self, zone: Zone) -> Bool {
+  0 < zone.counts.left + zone.counts.right <= zone.last - zone.first
+    and zone.last < @placed.size
+    and (every index in zone.first..=zone.last { @placed[index].counts == zone.counts })
+    and @counts_of_first(zone.first) != zone.counts
+    and (zone.last + 1 == @placed.size or @placed[zone.last + 1].counts != zone.counts)
+}
+
+proof fn Pattern.stays_the_same(self, first: Int, last: Int) {
+  require 0 <= first <= last < @placed.size
+  require every index in first + 1..=last { @placed[index].counts == @placed[index - 1].counts }
+  claim every index in first..=last { @placed[index].counts == @placed[first].counts }
+
+  if first < last { @stays_the_same(first, last - 1) }
 }
 
 // The spirals of one hand, each as the numbers of a chain of touching items, oldest first. Where a
