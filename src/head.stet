@@ -50,7 +50,7 @@ pub fn Head.new(spacing: F64, angle: F64 = golden_angle, tolerance: F64 = 0.0) -
 }
 
 // Places an item, and returns its number.
-pub fn Head.add(edit self, take item: Item, radius: F64) -> Size fails HeadError {
+pub fn Head.add(edit self, take item: Item, radius: F64) -> Size fails HeadError uses nothing {
   claim fails == not is_length(radius)
   claim if fails { identical(self, old self) }
   claim if succeeds {

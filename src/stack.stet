@@ -75,7 +75,7 @@ pub fn Stack.new(surface: Surface, tolerance: F64? = none) -> Stack<Item> fails 
 }
 
 // Places an item, and returns its number. After `:no_room`, a smaller item may still fit.
-pub fn Stack.add(edit self, take item: Item, radius: F64) -> Size fails StackError {
+pub fn Stack.add(edit self, take item: Item, radius: F64) -> Size fails StackError uses nothing {
   claim if fails { identical(self, old self) }
   claim if succeeds {
     result == old @pattern.placed.size and @pattern.extends(old @pattern, old item, radius)
