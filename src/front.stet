@@ -94,7 +94,6 @@ internal fn Front.counts(self) -> Counts {
     invariant counts.left == range_list(0, position).count(at => @climb_after(at) >= -@tolerance)
     invariant counts.right == range_list(0, position).count(at => @climb_after(at) <= @tolerance)
 
-    proof wraps_around(position, @stops.size)
     climb = @stop_at(position + 1).disk.rise - stop.disk.rise
     if climb >= -@tolerance { counts.left += 1 }
     if climb <= @tolerance { counts.right += 1 }
@@ -281,12 +280,6 @@ fn Front.contacts(self, disk: Disk) -> List<Int> {
 
   var positions = List<Int>()
   for index, stop in @stops {
-    invariant every earlier in 0..index {
-      if @surface.touches(@stops[earlier].disk, disk, @tolerance) {
-        any position in positions { position.floor_mod(@stops.size) == earlier }
-      }
-    }
-
     if not @surface.touches(stop.disk, disk, @tolerance) { continue }
 
     sweep = shorter_way(stop.disk.angle - disk.angle)

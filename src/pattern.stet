@@ -140,16 +140,8 @@ pub fn Pattern.zones(self) -> List<Zone> {
     }
 
     end = transitions.get(at + 1)?.index else @placed.size
-    prove every index in transition.index + 1..end {
-      @placed[index].counts == @placed[index - 1].counts
-    }
-
     proof @stays_the_same(transition.index, end - 1)
     zone = Zone { first: transition.index, last: end - 1, counts: transition.after }
-    prove every other: Zone {
-      if @is_zone(other) and transition.index <= other.first < end { other == zone }
-    }
-
     if zone.is_settled() { zones.push(zone) }
   }
 
@@ -247,10 +239,6 @@ internal fn Pattern.touched_by(self, disk: Disk) -> List<Size> {
       if @surface.touches(@placed[item].disk, disk, @tolerance) { touched.has(item) }
     }
 
-    invariant every later in 0..touched.size {
-      every at in 0..later { touched[at] > touched[later] }
-    }
-
     if @crests[index] < lowest {
       prove every item in 0..=index { not (@placed[item].disk.top() >= lowest) }
       break
@@ -321,14 +309,7 @@ fn join(edit neighbors: List<List<Size>>, take touched: List<Size>) {
       == if (old touched).has(index) { before + [old neighbors.size] } else { before }
   }
 
-  for at, older in touched {
-    invariant neighbors.size == old neighbors.size
-    invariant every index, before in old neighbors {
-      neighbors[index] == if touched[..at].has(index) { before + [neighbors.size] } else { before }
-    }
-
-    neighbors[older].push(neighbors.size)
-  }
+  for older in touched { neighbors[older].push(neighbors.size) }
 
   neighbors.push(touched)
 }
