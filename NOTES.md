@@ -3,6 +3,7 @@
 ## Open questions about the spec
 - **Is a closed hole "available"?** The spec stacks "against the current front", so here it isn't. A small item never goes into a hole that touching disks have closed off, even if it would fit. It may go into a pocket that's still open, however narrow the opening, since a bud grows in place and doesn't fall there.
 - **Which end of a cone comes first?** Either. The caller gives the radius at both ends, and stacking starts at the one called the bottom.
+- **May an item use the tolerance to get lower?** Here it doesn't try to. It rests against two disks, or one and the rim, and the tolerance only forgives an overlap with something else. So at a coarse tolerance, it may pass up a gap that it could have been squeezed into.
 - **May disks overlap in the fixed-angle layout?** The spec forbids that only in stacking mode, and wants counts from actual contacts. So the caller chooses a spacing, disks that overlap count as touching, and a layout whose disks don't touch has no spirals.
 
 ## Rules that must always hold
@@ -13,6 +14,7 @@
 5. Two items are listed as neighbors exactly when they touch.
 6. Spiral counts come from disks that really touch, and never from a formula for what they should be.
 7. Every change in the counts is reported, at the item that made it.
+8. An item's parents are older items that it touches, so each traced spiral is a chain of contacts.
 
 ## Other rules
 - "Lowest" compares the rises of disks' centers, measured up the surface.
@@ -20,4 +22,7 @@
 - A disk that touches another both ways around, or touches itself, makes a ring. It's listed once as that other's neighbor, and never as its own.
 - Lengths must be from 1e-50 to 1e50, so that their products can't overflow. A surface's measures and a head's tolerance may also be 0.
 - A stack's tolerance must be at least 1e-13 of the surface's length or widest circumference, whichever is more. The default is raised to that if it has to be.
+- In a tie, a place that's within the tolerance of a full turn comes before angle 0.
+- A stacked item's parents are the outermost that it touches on each side, of those that are lower by more than the tolerance.
+- In a head, the closest contact is the one with the least gap, which is the deepest overlap, and not the one with the nearest center.
 - In a head, a contact along a straight spoke belongs to neither hand.

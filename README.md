@@ -59,7 +59,7 @@ Here disks may overlap, and those that do are neighbors. At a spacing of `presse
 | Part | What it is |
 |-|-|
 | `placed[n]` | The `item`, its `center` (x, y, z), and its `disk` (`angle` in radians, `rise` up the surface or out from a head's center, and `radius`). It also has the `counts` just after it was placed, and its `parents`, which come before it on its two spirals. |
-| `neighbors[n]` | The numbers of the items that touch item n. |
+| `neighbors[n]` | The numbers of the items that touch item n, oldest first. |
 | `counts()` | The `left` and `right` spirals at the growing edge. A right spiral goes counterclockwise, seen from above, as it climbs or moves outward. |
 | `transitions()` | Every change in the counts, with the item that made it and its rise. |
 | `zones()` | The families that emerged: the stretches whose counts held for more than about a row. |
@@ -70,11 +70,24 @@ A stack's counts are those of the steps up and down along its front, and a level
 Each item takes time in proportion to the length of the front. On one core, stacking 10,000 equal items on a cone took 0.6 s, and 100,000 took 25 s. A head of 100,000 took 2 s. Items of very different sizes are slower.
 
 ## What's proved
-- Adding an item leaves all the others exactly as they were, and one that's refused changes nothing.
-- Two items are each other's neighbors exactly when they touch.
-- The front, along which a stack's spirals are counted, is always a chain of touching disks, apart from any bare rim. Each count of a head is 0, or the step back to an item that the newest one touches.
-- Every change of counts from one item to the next is in `transitions()`, in order, and each transition is a real change.
+- Adding an item leaves all the others exactly as they were, and one that's refused changes nothing. It can't use the clock or random numbers.
+- Two items are each other's neighbors exactly when they touch. They're listed oldest first, and only once.
+- A stack's counts are exactly those of the steps up and down along its front, or 0 while that has bare rim.
+- The front is a closed chain of placed items that starts at the newest, and each is a neighbor of the next, or a ring that touches itself. The only break is at most one stretch of bare rim, between two items that are on the rim, and once that's closed it stays closed. Of the items on the front, the newest touches only those that the chain joins it to.
+- A head's parents are the new item's closest contacts on each side, and its counts are the steps back to them. A count is 0 only if there's no contact on that side.
+- An item's parents are older items that it touches. In a stack they're lower too.
+- Each traced spiral is a chain of contacts, from parent to child. Every such step is in just one spiral of its hand, and no spiral starts where another ends.
+- Every change of counts is in `transitions()`, in order, including a change from 0 and 0 by the first item, and each transition is a real change.
+- `zones()` has exactly the stretches whose counts aren't both 0 and hold for more items than they have spirals, in order.
+- Each item's `center` is the surface's point for its `disk`.
 
-**Checked on every call:** a stacked disk doesn't overlap another, overlap itself or hang over a rim by more than the tolerance. A disk that did would cause a panic before it was recorded.
+**Checked on every call:** a stacked disk doesn't overlap another, overlap itself or hang over a rim by more than the tolerance, and the first is on the rim unless it's a ring. A disk that broke one of these would cause a panic before it was recorded.
 
-**Only tested:** the formulas that measure gaps, which all of the above rely on; that each item gets the lowest place, and is refused only if there's none; ties; and which disks make up a stack's front, and the counting of its steps. These are compared with a slow model that tries every pair of disks. A head's positions, the zones and the traced spirals are tested on known patterns.
+**Only tested:**
+- The formulas for gaps, for points in space and for which side a contact is on. The proofs and the checks take those as they are.
+- That a stacked item gets the lowest place and is refused only if there's none, and how ties are settled.
+- That the front is the stack's upper edge and goes around just once, and so that a contact both ways around closes it.
+- Which of its lower contacts are a stacked item's parents, and that it has one wherever it should.
+- A head's positions.
+
+A stack's places, ties, parents and counts are compared with a slow model that keeps no front. That's done for the first 30 items and again after 300, on cylinders and cones, with equal and mixed sizes, and at tolerances from 1e-9 to nearly a tenth of the smallest radius. Shapes that are too awkward for the model, such as a whole flat disk, are only searched for overlaps, wrong neighbors and lower places that were passed up. A head's neighbors, parents and counts are compared with plain geometry in the plane.
