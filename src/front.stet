@@ -128,6 +128,15 @@ internal fn Front.parents(self, disk: Disk) -> Parents {
     }
   }
 
+  // A lower contact on either side means that there's a parent on that side.
+  claim every position in @contacts(disk) {
+    contact = @disk_at(position)
+    if contact.rise < disk.rise - @tolerance {
+      (result.right is not none or not (contact.angle < disk.angle))
+        and (result.left is not none or not (contact.angle > disk.angle))
+    }
+  }
+
   lower = @contacts(disk).filter(position => @disk_at(position).rise < disk.rise - @tolerance)
 
   on_left = lower.filter(position => @disk_at(position).angle < disk.angle)
