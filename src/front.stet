@@ -68,6 +68,8 @@ internal fn Front.disk_at(self, position: Int) -> Disk {
   Disk { ..stop.disk, angle: stop.disk.angle + F64(stop.turns) * tau }
 }
 
+internal fn Front.item_at(self, position: Int) -> Size { @stop_at(position).item }
+
 internal fn Front.has_rim_after(self, position: Int) -> Bool {
   @stop_at(position).is_followed_by_rim
 }

@@ -15,6 +15,12 @@ type Reach { left: F64, right: F64, leftmost_from_here: F64, rightmost_up_to_her
 // A disk of the front, and the positions of those that a disk touching it might meet.
 type Anchor { position: Int, disk: Disk, first: Int, last: Int, back: Offset, forward: Offset }
 
+// A free place, and the numbers of the two items that it rests against, with the newer first.
+type Place { disk: Disk, supports: (Int, Int) }
+
+// As a support, the floor is older than any item.
+const the_floor = -1
+
 type Search {
   surface: Surface,
   front: read Front,
@@ -22,10 +28,10 @@ type Search {
   tolerance: F64,
   // The overlap that a place may have. It's short of the tolerance, to leave room for rounding.
   slack: F64,
-  places: List<Disk> = [],
+  places: List<Place> = [],
   lowest: F64 = F64.infinity(),
 }
-  claim every place in @places { identical(place.radius, @radius) }
+  claim every place in @places { identical(place.disk.radius, @radius) }
 
 // The lowest resting place on the front for a disk, or none if the surface has no room for it.
 internal fn resting_place(front: Front, radius: F64) -> Disk? {
@@ -42,7 +48,7 @@ internal fn resting_place(front: Front, radius: F64) -> Disk? {
     anchor = search.anchor_at(position, reaches)
     search.try_floor(anchor, floor)
     for other in position + 1..=min(anchor.last, position + front.size()) {
-      search.try_pair(anchor, front.disk_at(other))
+      search.try_pair(anchor, other)
     }
   }
 
@@ -50,10 +56,21 @@ internal fn resting_place(front: Front, radius: F64) -> Disk? {
 }
 
 // Places within the tolerance of the lowest are tied, and the smallest angle wins.
-fn settle_tie(surface: Surface, places: [Disk], tolerance: F64) -> Disk? {
-  lowest = try places.min_by(place => place.rise)
-  tied = places.filter(place => place.rise <= lowest.rise + tolerance)
-  try tied.min_by(place => tie_angle(surface, place, tolerance))
+fn settle_tie(surface: Surface, places: [Place], tolerance: F64) -> Disk? {
+  lowest = try places.min_by(place => place.disk.rise)
+  tied = places.filter(place => place.disk.rise <= lowest.disk.rise + tolerance)
+  in_order = tied.sorted_by(place => tie_angle(surface, place.disk, tolerance))
+  chosen = in_order.first_where(place => not gives_way(surface, place, tied, tolerance))
+    else panic("the place with the oldest supports gives way to none")
+  chosen.disk
+}
+
+// A disk that touches three or four others has a slightly different place for each pair of them.
+// Only the oldest pair's counts, since a choice by angle would magnify errors from row to row.
+fn gives_way(surface: Surface, place: Place, others: [Place], tolerance: F64) -> Bool {
+  others.any(other => {
+    other.supports < place.supports and surface.distance(other.disk, place.disk) <= 2.0 * tolerance
+  })
 }
 
 // Rounding can turn an angle of 0 into nearly a full turn, which mustn't make it lose a tie.
@@ -140,15 +157,18 @@ fn Search.try_floor(edit self, anchor: Anchor, floor: F64) {
   sweep = @surface.sweep_to(anchor.disk, floor, anchor.disk.radius + @radius) else return
   for angle in [anchor.disk.angle + sweep, anchor.disk.angle - sweep] {
     place = Disk { angle, rise: floor, radius: @radius }
-    if anchor.faces(@surface.heading(anchor.disk, place)) { @keep_if_free(anchor, place) }
+    if anchor.faces(@surface.heading(anchor.disk, place)) {
+      @keep_if_free(anchor, the_floor, place)
+    }
   }
 }
 
 // Tries the two places that touch both the anchor and another disk. The one underneath can be open
 // if the front overhangs.
-fn Search.try_pair(edit self, anchor: Anchor, other: Disk) {
+fn Search.try_pair(edit self, anchor: Anchor, position: Int) {
+  other = @front.disk_at(position)
   toward = @surface.offset(anchor.disk, other)
-  steps = corners(toward, anchor.disk.radius + @radius, other.radius + @radius) else return
+  steps = corners(toward, anchor.disk.radius + @radius, other.radius + @radius, @slack) else return
   for step in steps {
     if not anchor.faces(step) { continue }
     rise = @surface.rise_after(anchor.disk, step)
@@ -157,15 +177,16 @@ fn Search.try_pair(edit self, anchor: Anchor, other: Disk) {
     // Near a tip, the unrolled sheet can show a contact that the cone doesn't have.
     place = Disk { angle: @surface.angle_after(anchor.disk, step), rise, radius: @radius }
     if @surface.gap_across(place, other, other.angle - place.angle) <= @slack {
-      @keep_if_free(anchor, place)
+      @keep_if_free(anchor, @front.item_at(position), place)
     }
   }
 }
 
-// The two points that are `near` from the origin and `far` from the end of `toward`.
-fn corners(toward: Offset, near: F64, far: F64) -> [Offset; 2]? {
+// The two points that are `near` from the origin and `far` from the end of `toward`. There are
+// none if they'd be within `slack` of fitting in a line, where a disk slips through and can't rest.
+fn corners(toward: Offset, near: F64, far: F64, slack: F64) -> [Offset; 2]? {
   distance = (toward.right * toward.right + toward.up * toward.up).sqrt()
-  if distance >= near + far or distance <= (near - far).abs() { return none }
+  if distance >= near + far - slack or distance <= (near - far).abs() { return none }
 
   // This form of Heron's formula stays accurate when one side is much shorter than the others.
   var sides = [distance, near, far]
@@ -196,7 +217,7 @@ fn Anchor.faces(self, step: Offset) -> Bool {
 // This is positive if `b` points counterclockwise from `a`.
 fn cross(a: Offset, b: Offset) -> F64 { a.right * b.up - a.up * b.right }
 
-fn Search.keep_if_free(edit self, anchor: Anchor, place: Disk) {
+fn Search.keep_if_free(edit self, anchor: Anchor, other_support: Int, place: Disk) {
   if not @surface.holds(place, @slack) { return }
 
   // The disks beside the anchor are the likeliest to be in the way, so this works outward.
@@ -205,7 +226,9 @@ fn Search.keep_if_free(edit self, anchor: Anchor, place: Disk) {
     if @overlaps(place, anchor.position - away) { return }
   }
 
-  @places.push(Disk { angle: place.angle.floor_mod(tau), rise: place.rise, radius: @radius })
+  disk = Disk { angle: place.angle.floor_mod(tau), rise: place.rise, radius: @radius }
+  support: Int = @front.item_at(anchor.position)
+  @places.push(Place { disk, supports: (max(support, other_support), min(support, other_support)) })
   @lowest = min(@lowest, place.rise)
 }
 

@@ -81,6 +81,11 @@ pub fn Surface.gap(self, a: Disk, b: Disk) -> F64 {
   @gap_across(a, b, shorter_way(b.angle - a.angle))
 }
 
+// The distance between two disks' centers.
+internal fn Surface.distance(self, a: Disk, b: Disk) -> F64 {
+  @gap(Disk { ..a, radius: 0.0 }, Disk { ..b, radius: 0.0 })
+}
+
 // Comparing rises first is much cheaper than measuring the gap.
 internal fn Surface.touches(self, older: Disk, newer: Disk, tolerance: F64) -> Bool {
   older.top() >= newer.rise - newer.radius - tolerance and @gap(older, newer) <= tolerance

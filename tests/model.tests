@@ -135,7 +135,7 @@ fn Shape.places_touching(self, disks: [Disk], a: Disk, radius: F64, floor: F64) 
       (x, y) = @step(a, b, to_b)
       between = x.hypot(y)
       cosine = (near * near + between * between - far * far) / (2.0 * near * between)
-      if between < fuzz or cosine.abs() > 1.0 { continue }
+      if between < fuzz or cosine.abs() > 1.0 or between >= near + far - @tolerance { continue }
       for direction in [y.atan2(x) + cosine.acos(), y.atan2(x) - cosine.acos()] {
         (sweep, rise) = @roll_up(near * direction.cos(), base + near * direction.sin())
         if @straightened(to_b - sweep) != to_b - sweep { continue }
@@ -199,7 +199,24 @@ pub fn Shape.next_place(self, all: [Disk], radius: F64) -> Disk? {
   }
 
   tied = open.filter(place => place.rise <= lowest + @tolerance)
-  try tied.min_by(place => @tie_order(place))
+  one_for_each_gap = tied.filter(place => {
+    same = tied.filter(other => @gap(other, place) + 2.0 * radius <= 2.0 * @tolerance)
+    same.all(other => @supports(disks, place, floor) <= @supports(disks, other, floor))
+  })
+
+  try one_for_each_gap.min_by(place => @tie_order(place))
+}
+
+// The two oldest things that a place is exactly against, with the newer first. The floor is -1.
+fn Shape.supports(self, disks: [Disk], place: Disk, floor: F64) -> (Int, Int) {
+  var found: List<Int> = if place.rise.is_near(floor, fuzz) { [-1] } else { [] }
+  for index, disk in disks {
+    for sweep in sweeps(disk, place) {
+      if @gap_along(disk, place, sweep).abs() < fuzz { found.push(index) }
+    }
+  }
+
+  (found[1], found[0])
 }
 
 // The smallest angle wins a tie, counting from one tolerance short of angle 0.
