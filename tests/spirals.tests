@@ -158,6 +158,19 @@ test "the spirals of a honeycomb skip its level contacts" {
   expect pattern.spirals(:right)[0] == [0, 5, 11] and pattern.spirals(:left)[0] == [1, 5, 10]
 }
 
+// The last disk is wedged between both sides of the largest, which is level with it.
+test "a contact that's straight below is on neither spiral" {
+  sizes = each([1.0, 1.0, 1.0, 4.0, 2.0], [1.0, 4.0, 1.0, 1.0, 2.0])
+  pattern = stacked(Surface.cylinder(12.0 / tau, 100.0), 5, index => sizes[index])
+  last = pattern.placed[4]
+  expect pattern.neighbors[4].size == 2
+  expect pattern.neighbors[4].any(
+    other => pattern.placed[other].disk.angle.is_near(last.disk.angle, 1e-12)
+  )
+
+  expect last.parents.left is none and last.parents.right is none
+}
+
 test "one contact near a head's center isn't a family" {
   expect head(400, pressed).zones().map(zone => zone.counts.left) == [13, 34, 34]
 }
