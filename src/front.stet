@@ -130,6 +130,17 @@ internal fn Front.parents(self, disk: Disk) -> Parents {
     }
   }
 
+  // A parent is off to its side by more than the tolerance, so rounding can't choose its hand.
+  claim every hand: Hand {
+    if result.on(hand) is some(parent) {
+      any position in @contacts(disk) {
+        aside = (@disk_at(position).angle - disk.angle) * @surface.radius_at(disk.rise)
+        @item_at(position) == parent
+          and if hand is :left { aside > @tolerance } else { aside < -@tolerance }
+      }
+    }
+  }
+
   // A lower contact on either side means that there's a parent on that side.
   claim every position in @contacts(disk) {
     contact = @disk_at(position)
