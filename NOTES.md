@@ -25,6 +25,6 @@
 - Tied places that are within twice the tolerance of each other are the same gap. There an item rests exactly against the oldest pair that it can, and the rim is older than any item.
 - An item doesn't rest on two disks if it fits between them to within the tolerance.
 - In a tie, a place that's within the tolerance of a full turn comes before angle 0.
-- A stacked item's parents are the outermost that it touches on each side, of those that are lower by more than the tolerance.
+- A stacked item's parents are the outermost that it touches on each side, of those that are both lower and off to that side by more than the tolerance.
 - In a head, the closest contact is the one with the least gap, which is the deepest overlap, and not the one with the nearest center.
 - In a head, a contact along a straight spoke belongs to neither hand.

@@ -134,30 +134,35 @@ internal fn Front.parents(self, disk: Disk) -> Parents {
   claim every hand: Hand {
     if result.on(hand) is some(parent) {
       any position in @contacts(disk) {
-        aside = (@disk_at(position).angle - disk.angle) * @surface.radius_at(disk.rise)
+        aside = @right_of(disk, position)
         @item_at(position) == parent
           and if hand is :left { aside > @tolerance } else { aside < -@tolerance }
       }
     }
   }
 
-  // A lower contact on either side means that there's a parent on that side.
+  // A lower contact that's that far to either side means that there's a parent on that side.
   claim every position in @contacts(disk) {
-    contact = @disk_at(position)
-    if contact.rise < disk.rise - @tolerance {
-      (result.right is not none or not (contact.angle < disk.angle))
-        and (result.left is not none or not (contact.angle > disk.angle))
+    if @disk_at(position).rise < disk.rise - @tolerance {
+      aside = @right_of(disk, position)
+      (result.right is not none or not (aside < -@tolerance))
+        and (result.left is not none or not (aside > @tolerance))
     }
   }
 
   lower = @contacts(disk).filter(position => @disk_at(position).rise < disk.rise - @tolerance)
 
-  on_left = lower.filter(position => @disk_at(position).angle < disk.angle)
-  on_right = lower.filter(position => @disk_at(position).angle > disk.angle)
+  on_left = lower.filter(position => @right_of(disk, position) < -@tolerance)
+  on_right = lower.filter(position => @right_of(disk, position) > @tolerance)
   Parents {
-    left: on_right.max().map(position => @stop_at(position).item),
-    right: on_left.min().map(position => @stop_at(position).item),
+    left: on_right.max().map(position => @item_at(position)),
+    right: on_left.min().map(position => @item_at(position)),
   }
+}
+
+// How far the disk at a position is to the right of another, measured around the surface.
+fn Front.right_of(self, disk: Disk, position: Int) -> F64 {
+  (@disk_at(position).angle - disk.angle) * @surface.radius_at(disk.rise)
 }
 
 // Adds a disk that rests on the front, in place of all that lies between its outermost supports.

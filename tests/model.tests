@@ -241,7 +241,8 @@ pub fn Shape.parent(self, disks: [Disk], side: F64) -> Size? {
   newest = disks.size - 1
   below = @links(disks, newest).filter(link => {
     is_lower = disks[link.to].rise < disks[newest].rise - @tolerance
-    is_lower and not link.is_rim and side * link.sweep > 0.0
+    aside = side * link.sweep * (@bottom + @slope() * disks[newest].rise)
+    is_lower and not link.is_rim and aside > @tolerance
   })
 
   below.max_by(link => link.heading.sin())?.to
