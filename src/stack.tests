@@ -70,6 +70,22 @@ test "a stack can start from a cone's tip" {
   expect stack.pattern.placed[2].disk.angle.is_near(pi, 1e-6)
 }
 
+test "two disks that meet at a flat surface's center are opposite, and their notches tie" {
+  unit = each(1.0, 25.4)
+  var stack = Stack<Int>.new(Surface.cone(0.0, 2.0 * unit, 0.0))
+  for radius in [0.5, 0.25, 0.5] { _ = stack.add(0, radius * unit) }
+  expect stack.pattern.placed[2].disk.angle < pi
+  expect stack.pattern.placed[1].disk.angle.is_near(pi, 1e-12)
+}
+
+test "a disk that moves up a cone to just clear another is at angle 0" {
+  // This unrolls to 60 degrees, so the first disk reaches up to 1.5, and the second down to 1.5.
+  unit = each(1.0, 25.4)
+  var stack = Stack<Int>.new(Surface.cone(0.0, 3.5 * unit, 20.706279240848655 * unit))
+  for radius in [0.5, 1.5] { _ = stack.add(0, radius * unit) }
+  expect stack.pattern.placed[1].disk.angle == 0.0
+}
+
 test "the default tolerance is a billionth of the widest radius, or the finest that's allowed" {
   cone = each(Surface.cone(2.0, 7.0, 12.0), Surface.cone(7.0, 2.0, 12.0))
   expect Stack<Int>.new(cone).pattern.tolerance.is_near(7e-9, 1e-18)
