@@ -106,6 +106,7 @@ table Edge             | bottom: F64 | top: F64          | height: F64 {
   nearly_cylinder      | 10.0 / tau  | 10.0 / tau + 1e-3 | 60.0
   half_circle_from_tip | 0.0         | 6.0               | 108.0.sqrt()
   half_circle_to_tip   | 6.0         | 0.0               | 108.0.sqrt()
+  sixth_of_a_circle    | 0.0         | 10.0              | 3500.0.sqrt()
   needle               | 0.0         | 2.0               | 200.0
   flat_from_center     | 0.0         | 8.0               | 0.0
   flat_to_center       | 4.0         | 0.0               | 0.0
@@ -182,11 +183,10 @@ test "no disk overlaps or passes up a lower place, for any sizes" (
 }
 
 // A change of units changes all the rounding, so this fails if rounding settles a tie.
-test "the unit of length doesn't change the arrangement" {
-  (form, mix, unit) = (each(Form.all), each(Mix.equal, :two_sizes), each(25.4, 1e-40, 1e40))
-  var plain = Stack<Int>.new(Surface.cone(form.bottom, form.top, form.height))
-  var scaled = Stack<Int>.new(Surface.cone(form.bottom * unit, form.top * unit, form.height * unit))
-  for radius in radii(mix, 1, 60) {
+fn compare_units(bottom: F64, top: F64, height: F64, sizes: [F64], unit: F64) {
+  var plain = Stack<Int>.new(Surface.cone(bottom, top, height))
+  var scaled = Stack<Int>.new(Surface.cone(bottom * unit, top * unit, height * unit))
+  for radius in sizes {
     (a, b) = (try_add(edit plain, radius), try_add(edit scaled, radius * unit))
     expect (a is none) == (b is none)
     if a is some(disk) and b is some(same) { expect disk.rise.is_near(same.rise / unit, 1e-9) }
@@ -196,7 +196,22 @@ test "the unit of length doesn't change the arrangement" {
   for index, placed in plain.pattern.placed {
     same = scaled.pattern.placed[index]
     expect placed.parents == same.parents and placed.counts == same.counts
-    expect (placed.disk.angle - same.disk.angle + pi).floor_mod(tau).is_near(pi, 1e-6)
+    expect (placed.disk.angle - same.disk.angle + pi).floor_mod(tau).is_near(pi, 1e-9)
+  }
+}
+
+test "the unit of length doesn't change the arrangement" {
+  (form, mix, unit) = (each(Form.all), each(Mix.equal, :two_sizes), each(25.4, 1e-40, 1e40))
+  compare_units(form.bottom, form.top, form.height, radii(mix, 1, 60), unit)
+}
+
+// Round sizes on these shapes often only just touch, where a small error in a length makes a much
+// larger one in an angle.
+test "nor does it on awkward shapes, for any two round sizes" {
+  round = [0.25, 0.5, 0.7, 1.5, 2.0]
+  (edge, a, b) = (each(Edge.all), round[each(0..round.size)], round[each(0..round.size)])
+  for unit in [25.4, 0.1, 3.0] {
+    compare_units(edge.bottom, edge.top, edge.height, [a, b, a, b, b, a, a, b], unit)
   }
 }
 
