@@ -23,7 +23,7 @@
 - Lengths must be from 1e-50 to 1e50, so that their products can't overflow. A surface's measures and a head's tolerance may also be 0.
 - A stack's tolerance must be at least 1e-13 of the surface's length or widest circumference, whichever is more. The default is raised to that if it has to be.
 - Tied places that are within twice the tolerance of each other are the same gap. There an item rests exactly against the oldest pair that it can, and the rim is older than any item.
-- An item doesn't rest on two disks if it fits between them to within the tolerance.
+- An item doesn't rest on two disks, or on one and the rim, if it fits between them to within the tolerance.
 - In a tie, a place that's within the tolerance of a full turn comes before angle 0.
 - A stacked item's parents are the outermost that it touches on each side, of those that are both lower and off to that side by more than the tolerance.
 - In a head, the closest contact is the one with the least gap, which is the deepest overlap, and not the one with the nearest center.

@@ -40,7 +40,7 @@ internal fn resting_place(front: Front, radius: F64) -> Disk? {
   (surface, tolerance) = (front.surface, front.tolerance)
   slack = tolerance - surface.rounding()
   floor = try surface.floor_for(radius, slack)
-  if is_all_below(front, floor, radius) { return Disk { angle: 0.0, rise: floor, radius } }
+  if is_all_below(front, floor, radius, slack) { return Disk { angle: 0.0, rise: floor, radius } }
 
   var search = Search { surface, front, radius, tolerance, slack }
   reaches = search.reaches()
@@ -79,11 +79,11 @@ fn tie_angle(surface: Surface, place: Disk, tolerance: F64) -> F64 {
   if is_at_seam { place.angle - tau } else { place.angle }
 }
 
-// Whether the whole floor is free, so that there's nothing to rest against.
-fn is_all_below(front: Front, floor: F64, radius: F64) -> Bool {
+// Whether the whole floor is free, give or take `slack`, so that there's nothing to rest against.
+fn is_all_below(front: Front, floor: F64, radius: F64, slack: F64) -> Bool {
   for position in 0..front.size() {
     disk = front.disk_at(position)
-    if floor - disk.rise < disk.radius + radius { return false }
+    if floor - disk.rise < disk.radius + radius - slack { return false }
   }
 
   true
@@ -154,7 +154,7 @@ fn Search.anchor_at(self, position: Size, reaches: [Reach]) -> Anchor {
 
 // Tries the floor on both sides of the anchor.
 fn Search.try_floor(edit self, anchor: Anchor, floor: F64) {
-  sweep = @surface.sweep_to(anchor.disk, floor, anchor.disk.radius + @radius) else return
+  sweep = @surface.sweep_to(anchor.disk, floor, anchor.disk.radius + @radius, @slack) else return
   for angle in [anchor.disk.angle + sweep, anchor.disk.angle - sweep] {
     place = Disk { angle, rise: floor, radius: @radius }
     if anchor.faces(@surface.heading(anchor.disk, place)) {

@@ -165,15 +165,20 @@ internal fn Surface.angle_after(self, from: Disk, step: Offset) -> F64 {
 }
 
 // How far around from a disk a point at `rise` is, if it's `distance` from the disk's center. It's
-// none if the two rises are too far apart, and as far as possible if no point is that distant.
-internal fn Surface.sweep_to(self, from: Disk, rise: F64, distance: F64) -> F64? {
+// none if the two rises are that far apart, give or take `slack`, and as far as possible if no
+// point is more distant. At both of those limits, the formula would magnify rounding errors.
+internal fn Surface.sweep_to(self, from: Disk, rise: F64, distance: F64, slack: F64) -> F64? {
   climb = (rise - from.rise).abs()
-  if climb >= distance { return none }
+  if climb >= distance - slack { return none }
+
+  is_through_tip =
+    @radius_at(from.rise) + @radius_at(rise) <= @flare.abs() * (distance + @rounding())
+  if is_through_tip { return pi / @flare.abs() }
 
   sideways_squared = (distance - climb) * (distance + climb)
   chord = (sideways_squared / (@radius_at(from.rise) * @radius_at(rise))).sqrt()
   if @flare == 0.0 { return chord }
-  2.0 * min(@flare.abs() * chord / 2.0, 1.0).asin() / @flare.abs()
+  2.0 * (@flare.abs() * chord / 2.0).asin() / @flare.abs()
 }
 
 // At least the largest sweep from a center at `rise` to any point within `distance` of it, but no

@@ -57,7 +57,7 @@ test "a step to another center leads there, and is as long as the gap" {
   expect surface.gap(from, to).is_near(distance, 1e-12)
 
   sweep = (to.angle - from.angle).abs()
-  expect (surface.sweep_to(from, to.rise, distance) else 0.0).is_near(sweep, 1e-7)
+  expect (surface.sweep_to(from, to.rise, distance, 0.0) else 0.0).is_near(sweep, 1e-7)
   expect surface.widest_sweep(from.rise, distance) >= sweep - 1e-12
 }
 

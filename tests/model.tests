@@ -151,7 +151,7 @@ fn Shape.places_touching(self, disks: [Disk], a: Disk, radius: F64, floor: F64) 
     ((p * p + q * q - near * near) / (2.0 * p * q)).acos() / @slope()
   }
 
-  if sweep.is_nan() { return places }
+  if sweep.is_nan() or (a.rise - floor).abs() >= near - @tolerance { return places }
   places + [sweep, -sweep].map(side => Disk {
     angle: (a.angle + side).floor_mod(tau),
     rise: floor,
@@ -171,7 +171,7 @@ pub fn Shape.next_place(self, all: [Disk], radius: F64) -> Disk? {
     floor = radius / (@slope() * pi).sin() - @from_tip(0.0)
   }
 
-  if all.all(disk => disk.rise + disk.radius + radius <= floor) {
+  if all.all(disk => disk.rise + disk.radius + radius <= floor + @tolerance) {
     place = Disk { angle: 0.0, rise: floor, radius }
     return if @holds(place, @tolerance) { place } else { none }
   }
