@@ -86,6 +86,15 @@ test "a disk that moves up a cone to just clear another is at angle 0" {
   expect stack.pattern.placed[1].disk.angle == 0.0
 }
 
+test "a disk rests on the stack if it fits around the cone there to within the tolerance" {
+  // The cone is from 10 to 10.2 around. One disk fits exactly at a rise of 80, and the other never.
+  radius = each(5.08, 5.1)
+  var stack = Stack<Int>.new(Surface.cone(10.0 / tau, 10.2 / tau, 100.0), 0.1)
+  for index in 0..6 { _ = stack.add(index, 5.0) }
+  expect stack.add(6, radius) == 6
+  expect stack.pattern.neighbors[6] == [5] and stack.pattern.placed[6].disk.rise < 60.0
+}
+
 test "the default tolerance is a billionth of the widest radius, or the finest that's allowed" {
   cone = each(Surface.cone(2.0, 7.0, 12.0), Surface.cone(7.0, 2.0, 12.0))
   expect Stack<Int>.new(cone).pattern.tolerance.is_near(7e-9, 1e-18)
