@@ -171,14 +171,14 @@ pub fn Shape.next_place(self, all: [Disk], radius: F64) -> Disk? {
     floor = radius / (@slope() * pi).sin() - @from_tip(0.0)
   }
 
+  var open = List<Disk>(), lowest = F64.infinity()
   if all.all(disk => disk.rise + disk.radius + radius <= floor + @tolerance) {
-    place = Disk { angle: 0.0, rise: floor, radius }
-    return if @holds(place, @tolerance) { place } else { none }
+    alone = Disk { angle: 0.0, rise: floor, radius }
+    if @holds(alone, @tolerance) { (open, lowest) = ([alone], floor) }
   }
 
   disks = @uncovered(all)
   links = @all_links(disks)
-  var open = List<Disk>(), lowest = F64.infinity()
   for index in reverse 0..disks.size {
     a = disks[index]
 
@@ -216,7 +216,7 @@ fn Shape.supports(self, disks: [Disk], place: Disk, floor: F64) -> (Int, Int) {
     }
   }
 
-  (found[1], found[0])
+  (found.get(1) else -1, found[0])
 }
 
 // The smallest angle wins a tie, counting from one tolerance short of angle 0.

@@ -56,8 +56,15 @@ fn tolerance_for(fit: Fit, sizes: [F64]) -> F64 {
 // Stacks some sizes, and compares each one from `first` on with the model.
 fn compare_with_model(form: Form, sizes: [F64], fit: Fit, first: Size = 0) {
   tolerance = tolerance_for(fit, sizes)
-  shape = Shape { bottom: form.bottom, top: form.top, height: form.height, tolerance }
-  var stack = Stack<Int>.new(Surface.cone(form.bottom, form.top, form.height), tolerance)
+  compare_on(
+    Shape { bottom: form.bottom, top: form.top, height: form.height, tolerance },
+    sizes,
+    first,
+  )
+}
+
+fn compare_on(shape: Shape, sizes: [F64], first: Size = 0) {
+  var stack = Stack<Int>.new(Surface.cone(shape.bottom, shape.top, shape.height), shape.tolerance)
   for radius in sizes[..first] { _ = try_add(edit stack, radius) }
   for radius in sizes[first..] {
     expected = shape.next_place(disks_of(stack), radius)
@@ -90,6 +97,15 @@ test "places, parents and counts agree with the model, for any sizes" (
 ) {
   set_time_limit(120s)
   compare_with_model(form, radii(mix, seed, 30), fit)
+}
+
+// Here the tolerance decides where an item fits around the surface, and whether it does at all.
+test "they agree for items about as wide as a slender cone" (seed: u32, is_widening: Bool) {
+  var rng = random.new(seed)
+  (narrow, wide) = (1.0 / pi, (1.01 + 0.1 * rng.float()) / pi)
+  (bottom, top) = if is_widening { (narrow, wide) } else { (wide, narrow) }
+  sizes = List.filled_by(20, _ => 0.95 + 0.2 * rng.float())
+  compare_on(Shape { bottom, top, height: 30.0, tolerance: 0.09 }, sizes)
 }
 
 // Small items make a long front, of which the search looks at only a part for each place.
