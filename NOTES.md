@@ -18,7 +18,7 @@
 
 ## Other rules
 - "Lowest" compares the rises of disks' centers, measured up the surface.
-- A disk that's too wide to fit around the bottom of a widening cone moves up until it does, and closes off what's below it.
+- A disk that's too wide to fit around the bottom of a widening cone moves up until it does, and closes off what's below it. It stops sooner if it can rest on the stack and overlap itself by no more than the tolerance. If it can reach older disks from there, it goes against one, and otherwise to angle 0.
 - A disk that touches another both ways around, or touches itself, makes a ring. It's listed once as that other's neighbor, and never as its own.
 - Lengths must be from 1e-50 to 1e50, so that their products can't overflow. A surface's measures and a head's tolerance may also be 0.
 - A stack's tolerance must be at least 1e-13 of the surface's length or widest circumference, whichever is more. The default is raised to that if it has to be.

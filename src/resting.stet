@@ -39,10 +39,11 @@ internal fn resting_place(front: Front, radius: F64) -> Disk? {
 
   (surface, tolerance) = (front.surface, front.tolerance)
   slack = tolerance - surface.rounding()
-  floor = try surface.floor_for(radius, slack)
-  if is_all_below(front, floor, radius, slack) { return Disk { angle: 0.0, rise: floor, radius } }
+  if not surface.has_room_for(radius, slack) { return none }
 
+  floor = surface.floor_for(radius, slack)
   var search = Search { surface, front, radius, tolerance, slack }
+  search.try_empty_floor(floor)
   reaches = search.reaches()
   for position in 0..front.size() {
     anchor = search.anchor_at(position, reaches)
@@ -77,16 +78,6 @@ fn gives_way(surface: Surface, place: Place, others: [Place], tolerance: F64) ->
 fn tie_angle(surface: Surface, place: Disk, tolerance: F64) -> F64 {
   is_at_seam = (tau - place.angle) * surface.radius_at(place.rise) <= tolerance
   if is_at_seam { place.angle - tau } else { place.angle }
-}
-
-// Whether the whole floor is free, give or take `slack`, so that there's nothing to rest against.
-fn is_all_below(front: Front, floor: F64, radius: F64, slack: F64) -> Bool {
-  for position in 0..front.size() {
-    disk = front.disk_at(position)
-    if floor - disk.rise < disk.radius + radius - slack { return false }
-  }
-
-  true
 }
 
 fn Search.reaches(self) -> List<Reach> {
@@ -150,6 +141,18 @@ fn Search.anchor_at(self, position: Size, reaches: [Reach]) -> Anchor {
   }
 
   Anchor { position, disk, first, last, back, forward }
+}
+
+// Tries angle 0 if the whole floor is free. If that's partway up a cone, the disk may still rest
+// lower on the front, where it overlaps itself by less than the tolerance.
+fn Search.try_empty_floor(edit self, floor: F64) {
+  for position in 0..@front.size() {
+    disk = @front.disk_at(position)
+    if floor - disk.rise < disk.radius + @radius - @slack { return }
+  }
+
+  place = Disk { angle: 0.0, rise: floor, radius: @radius }
+  if @surface.holds(place, @slack) { @keep(place, the_floor, the_floor) }
 }
 
 // Tries the floor on both sides of the anchor.
@@ -226,8 +229,11 @@ fn Search.keep_if_free(edit self, anchor: Anchor, other_support: Int, place: Dis
     if @overlaps(place, anchor.position - away) { return }
   }
 
+  @keep(place, @front.item_at(anchor.position), other_support)
+}
+
+fn Search.keep(edit self, place: Disk, support: Int, other_support: Int) {
   disk = Disk { angle: place.angle.floor_mod(tau), rise: place.rise, radius: @radius }
-  support: Int = @front.item_at(anchor.position)
   @places.push(Place { disk, supports: (max(support, other_support), min(support, other_support)) })
   @lowest = min(@lowest, place.rise)
 }

@@ -116,13 +116,21 @@ internal fn Surface.holds(self, disk: Disk, slack: F64) -> Bool {
   disk.rise - disk.radius >= -slack and disk.top() <= @length + slack
 }
 
-// The lowest rise at which an empty surface holds a disk, or none if it can't hold one. The disk is
-// on the bottom rim, unless it has to move up a widening cone to fit around it.
-internal fn Surface.floor_for(self, radius: F64, slack: F64) -> F64? {
-  if @holds(Disk { angle: 0.0, rise: radius, radius }, slack) { return radius }
-  if @flare <= 0.0 { return none }
-  rise = (2.0 * radius / @chord(tau) - @bottom_radius) / @flare
-  if @holds(Disk { angle: 0.0, rise, radius }, slack) { rise } else { none }
+// Whether any rise holds a disk. The best is as near to the wider rim as `slack` allows.
+internal fn Surface.has_room_for(self, radius: F64, slack: F64) -> Bool {
+  rise = if @flare > 0.0 { @length - radius + slack } else { radius - slack }
+  @holds(Disk { angle: 0.0, rise, radius }, slack + @rounding())
+}
+
+// The rise at which a disk rests on an empty surface. It's on the bottom rim, unless it has to move
+// up a widening cone to fit around it, which can take it past the top.
+internal fn Surface.floor_for(self, radius: F64, slack: F64) -> F64 {
+  on_rim = Disk { angle: 0.0, rise: radius, radius }
+  if @flare > 0.0 and @gap_behind(on_rim) is some(gap) and gap < -slack {
+    return (2.0 * radius / @chord(tau) - @bottom_radius) / @flare
+  }
+
+  radius
 }
 
 // The step from one center to another, whose angles say how far to go around.

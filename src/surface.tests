@@ -68,13 +68,18 @@ test "a contact just past a tip stays on its own side" {
 
 test "a disk's floor is the rim, or where it first fits around a widening cone" {
   expect Surface.cylinder(1.0, 100.0).floor_for(pi, 1e-9) == pi
-  expect Surface.cylinder(1.0, 100.0).floor_for(3.2, 1e-9) is none
-  expect Surface.cylinder(1.0, 3.0).floor_for(2.0, 1e-9) is none
-  expect Surface.cone(1.0, 0.0, 100.0).floor_for(3.1, 1e-9) is none
   expect Surface.cone(0.0, 10.0, 1.0).floor_for(2.0, 1e-9) == 2.0
 
   // This unrolls to 60 degrees, where a disk fits at twice its radius from the tip.
+  expect Surface.cone(0.0, 10.0, 3500.0.sqrt()).floor_for(2.0, 1e-9).is_near(4.0, 1e-12)
+}
+
+test "there's no room for a disk that's too wide or too tall" {
+  expect Surface.cylinder(1.0, 100.0).has_room_for(pi, 1e-9)
+  expect not Surface.cylinder(1.0, 100.0).has_room_for(3.2, 1e-9)
+  expect not Surface.cylinder(1.0, 3.0).has_room_for(2.0, 1e-9)
+  expect not Surface.cone(1.0, 0.0, 100.0).has_room_for(3.1, 1e-9)
+
   sharp = Surface.cone(0.0, 10.0, 3500.0.sqrt())
-  expect sharp.floor_for(2.0, 1e-9) is some(rise) and rise.is_near(4.0, 1e-12)
-  expect sharp.floor_for(21.0, 1e-9) is none
+  expect sharp.has_room_for(20.0, 1e-9) and not sharp.has_room_for(21.0, 1e-9)
 }
