@@ -108,6 +108,10 @@ test "the finest tolerance is 1e-13 of the length or the widest circumference" {
   expect Stack<Int>.new(surface, 0.99 * finest) fails BadTolerance { .. }
 }
 
+test "a radius of exactly ten times the tolerance is enough" {
+  expect on_tube([0.7], tolerance: 0.07) succeeds
+}
+
 test "bad numbers are refused" {
   bad = each(-1.0, 0.0, F64.infinity(), F64.nan())
   expect on_tube([bad]) fails :bad_radius
