@@ -112,6 +112,17 @@ test "a radius of exactly ten times the tolerance is enough" {
   expect on_tube([0.7], tolerance: 0.07) succeeds
 }
 
+// Dividing gives the same floats as writing out the decimals would.
+test "each limit on the tolerance allows the decimal that's on it, and nothing much beyond" {
+  digits = F64(each(1..300))
+  expect on_tube([digits / 100.0], tolerance: digits / 1e3) succeeds
+  expect on_tube([0.999999 * digits / 100.0], tolerance: digits / 1e3) fails :too_small(_)
+
+  long = Surface.cylinder(0.1, digits)
+  expect Stack<Int>.new(long, digits / 1e13) succeeds
+  expect Stack<Int>.new(long, 0.999999 * digits / 1e13) fails BadTolerance { .. }
+}
+
 test "bad numbers are refused" {
   bad = each(-1.0, 0.0, F64.infinity(), F64.nan())
   expect on_tube([bad]) fails :bad_radius
