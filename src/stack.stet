@@ -70,7 +70,7 @@ StackError is Shown {
 pub fn Stack.new(surface: Surface, tolerance: F64? = none) -> Stack<Item> fails BadTolerance {
   finest = 10.0 * surface.rounding()
   chosen = tolerance else max(1e-9 * surface.widest_radius(), finest)
-  if not (chosen.is_finite() and chosen >= finest) { fail BadTolerance { finest } }
+  if not (chosen.is_finite() and is_at_least(chosen, finest)) { fail BadTolerance { finest } }
   Stack { pattern: Pattern.new(surface, chosen), front: Front.new(surface, chosen) }
 }
 
@@ -97,7 +97,7 @@ pub fn Stack.add(edit self, take item: Item, radius: F64) -> Size fails StackErr
   // Disks that aren't much larger than the tolerance could touch across each other, and the front
   // would no longer separate above from below.
   smallest = 10.0 * tolerance
-  if radius < smallest { fail :too_small(smallest) }
+  if not is_at_least(radius, smallest) { fail :too_small(smallest) }
 
   disk = resting_place(@front, radius) else fail :no_room
   index = @pattern.placed.size
@@ -117,6 +117,9 @@ pub fn Stack.add(edit self, take item: Item, radius: F64) -> Size fails StackErr
   prove every older in 0..index { identical(@pattern.placed[older].disk, before[older].disk) }
   index
 }
+
+// Whether a value is at least a limit, which may have been rounded up: 10 * 0.07 is more than 0.7.
+fn is_at_least(value: F64, limit: F64) -> Bool { value >= limit * (1.0 - 4.0 * F64.epsilon()) }
 
 spec fn overlaps(surface: Surface, tolerance: F64, older: Disk, newer: Disk) -> Bool {
   surface.touches(older, newer, tolerance) and surface.gap(older, newer) < -tolerance
