@@ -134,6 +134,13 @@ fn Shape.places_touching(self, disks: [Disk], a: Disk, radius: F64, floor: F64) 
       to_b = b.angle - a.angle + F64(turns) * tau
       (x, y) = @step(a, b, to_b)
       between = x.hypot(y)
+
+      // On a flat disk, a place straight across the center touches `a` both ways around.
+      if between < fuzz and turns != 0 and near > base.abs() {
+        rise = @slope() * (near - base.abs()) - @from_tip(0.0)
+        places.push(Disk { angle: (a.angle + pi).floor_mod(tau), rise, radius })
+      }
+
       cosine = (near * near + between * between - far * far) / (2.0 * near * between)
       if between < fuzz or cosine.abs() > 1.0 or between >= near + far - @tolerance { continue }
       for direction in [y.atan2(x) + cosine.acos(), y.atan2(x) - cosine.acos()] {

@@ -16,6 +16,7 @@ table Form      | bottom: F64 | top: F64   | height: F64 {
   bowl          | 1.0         | 8.0        | 8.0
   flat_outward  | 0.5         | 8.0        | 0.0
   flat_inward   | 4.0         | 0.5        | 0.0
+  flat_filled   | 4.0         | 0.0        | 0.0
 }
 
 type Mix = equal | two_sizes | similar | shrinking | growing | wild
