@@ -4,6 +4,7 @@
 - **Is a closed hole "available"?** The spec stacks "against the current front", so here it isn't. A small item never goes into a hole that touching disks have closed off, even if it would fit. It may go into a pocket that's still open, however narrow the opening, since a bud grows in place and doesn't fall there.
 - **Which end of a cone comes first?** Either. The caller gives the radius at both ends, and stacking starts at the one called the bottom.
 - **May an item use the tolerance to get lower?** Here it doesn't try to. It rests against two disks, or one and the rim, and the tolerance only forgives an overlap with something else. So at a coarse tolerance, it may pass up a gap that it could have been squeezed into.
+- **May a disk cover a tip?** Here it can't, even on a flat surface, whose center counts as a tip. So a flat disk of radius 3 that's filled from its edge takes six items of radius 1, and refuses a seventh in the middle.
 - **May disks overlap in the fixed-angle layout?** The spec forbids that only in stacking mode, and wants counts from actual contacts. So the caller chooses a spacing, disks that overlap count as touching, and a layout whose disks don't touch has no spirals.
 
 ## Rules that must always hold
@@ -18,7 +19,7 @@
 
 ## Other rules
 - "Lowest" compares the rises of disks' centers, measured up the surface.
-- A disk that's too wide to fit around the bottom of a widening cone moves up until it does, and closes off what's below it. It stops sooner if it can rest on the stack and overlap itself by no more than the tolerance. If it can reach older disks from there, it goes against one, and otherwise to angle 0.
+- A disk that's too wide to fit around the bottom of a widening cone moves up until it does, and closes off what's below it. At that rise it goes against an older disk, or to angle 0 if none reaches so high. It stops sooner if it can rest on the stack while overlapping itself by no more than the tolerance.
 - A disk that touches another both ways around, or touches itself, makes a ring. It's listed once as that other's neighbor, and never as its own.
 - Lengths must be from 1e-50 to 1e50, so that their products can't overflow. A surface's measures and a head's tolerance may also be 0.
 - A stack's tolerance must be at least 1e-13 of the surface's length or widest circumference, whichever is more. The default is raised to that if it has to be.

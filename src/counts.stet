@@ -1,7 +1,7 @@
 // How many spirals there are, and where that changes.
 
-// A right spiral goes counterclockwise, as seen from above, as it climbs or moves outward. From
-// outside a cylinder, it climbs to the right.
+// A right spiral goes counterclockwise, as seen from above, as its rise grows. From outside a
+// cylinder, it climbs to the right.
 pub type Hand = left | right
 
 pub data Counts { left: Size, right: Size }
