@@ -1,23 +1,27 @@
 # Notes
 
 ## Open questions about the spec
-- **Is a closed hole "available"?** The spec stacks "against the current front", so here it isn't. A small item never goes into a hole that touching disks have closed off, even if it would fit. It may go into a pocket that's still open, however narrow the opening, since a bud grows in place and doesn't fall there.
-- **Which end of a cone comes first?** Either. The caller gives the radius at both ends, and stacking starts at the one called the bottom.
-- **May an item use the tolerance to get lower?** Here it doesn't try to. It rests against two disks, or one and the rim, and the tolerance only forgives an overlap with something else. So at a coarse tolerance, it may pass up a gap that it could have been squeezed into.
-- **May a disk cover a tip?** Here it can't, even on a flat surface, whose center counts as a tip. So a flat disk of radius 3 that's filled from its edge takes six items of radius 1, and refuses a seventh in the middle.
-- **May disks overlap in the fixed-angle layout?** The spec forbids that only in stacking mode, and wants counts from actual contacts. So the caller chooses a spacing, disks that overlap count as touching, and a layout whose disks don't touch has no spirals.
+None.
 
 ## Rules that must always hold
 1. Adding an item never moves one that's already placed, and an item that's refused changes nothing.
 2. Stacked disks never overlap each other by more than the tolerance, or hang over an end of the surface by more than that.
-3. Each stacked item takes the lowest place that's open to it, and is refused only if there's none.
+3. Each stacked item takes the lowest place that's open to it, and is refused only if there's none. The items of a starting ring are the one exception.
 4. Ties are always settled the same way, so the same items give the same arrangement.
 5. Two items are listed as neighbors exactly when they touch.
 6. Spiral counts come from disks that really touch, and never from a formula for what they should be.
 7. Every change in the counts is reported, at the item that made it.
 8. An item's parents are older items that it touches, so each traced spiral is a chain of contacts.
+9. A start gives exactly the counts asked for, from real contacts, or it's refused and changes nothing.
+10. On a cylinder, at the default tolerance, items of the starting ring's radius keep its counts all the way to the top. This isn't promised within a thousandth of either end of the range that fits.
+11. Every rule on overlaps, rims, neighbors and never moving an item holds for a starting ring too.
 
 ## Other rules
+- A hole that touching disks have closed off isn't available, even to an item that would fit in it, and nor is the space under a starting ring. A pocket that's still open is available, however narrow the opening, since a bud grows in place and doesn't fall there.
+- Either end of a cone may come first. The caller gives the radius at both ends, and stacking starts at the one called the bottom.
+- An item doesn't use the tolerance to get lower. It rests against two disks, or one and the rim, and the tolerance only forgives an overlap with something else. So at a coarse tolerance, it may pass up a gap that it could have been squeezed into.
+- A disk can't cover a tip, or a flat surface's center. So a flat disk of radius 3 that's filled from its edge takes six items of radius 1, and refuses a seventh in the middle.
+- Disks may overlap in the fixed-angle layout. The caller chooses a spacing, disks that overlap count as touching, and a layout whose disks don't touch has no spirals.
 - "Lowest" compares the rises of disks' centers, measured up the surface.
 - A disk that's too wide to fit around the bottom of a widening cone moves up until it does, and closes off what's below it. At that rise it goes against an older disk, or to angle 0 if none reaches so high. It stops sooner if it can rest on the stack while overlapping itself by no more than the tolerance.
 - A disk that touches another both ways around, or touches itself, makes a ring. It's listed once as that other's neighbor, and never as its own.
@@ -29,3 +33,8 @@
 - A stacked item's parents are the outermost that it touches on each side, of those that are both lower and off to that side by more than the tolerance.
 - In a head, the closest contact is the one with the least gap, which is the deepest overlap, and not the one with the nearest center.
 - In a head, a contact along a straight spoke belongs to neither hand.
+- A starting ring for L left and R right spirals has L + R equal items, on equally spaced levels. With g as the greatest common divisor of L and R, each level has g items. Level 0 rests on the bottom rim, with item 0 at angle 0, and items are numbered by level and then by angle.
+- Going counterclockwise around a starting ring, a step from a level below L/g climbs R/g levels, and any other descends L/g.
+- A starting ring's levels are as far apart as closes it in exactly one turn. Of the spacings that do, it has the greatest that fits, so a smaller one is used if a greater one would pass the top rim or make another contact.
+- The tolerance applies to a starting ring as to any items. It may hang over the top rim by that much, two items that are that close are a contact, and it doesn't fit if a step climbs no more than that, since a level step would count both ways.
+- Where rounding would decide whether a starting ring fits, it may be refused.
