@@ -183,10 +183,15 @@ internal fn Surface.sweep_to(self, from: Disk, rise: F64, distance: F64, slack: 
     @radius_at(from.rise) + @radius_at(rise) <= @flare.abs() * (distance + @rounding())
   if is_through_tip { return pi / @flare.abs() }
 
-  sideways_squared = (distance - climb) * (distance + climb)
-  chord = (sideways_squared / (@radius_at(from.rise) * @radius_at(rise))).sqrt()
+  @sweep_between(from.rise, rise, (distance - climb) * (distance + climb))
+}
+
+// How far around from each other two points are, given their rises, and the square of their
+// distance less that of their climb. It's as far as possible if no points are so distant.
+internal fn Surface.sweep_between(self, from: F64, to: F64, sideways_squared: F64) -> F64 {
+  chord = (sideways_squared / (@radius_at(from) * @radius_at(to))).sqrt()
   if @flare == 0.0 { return chord }
-  2.0 * (@flare.abs() * chord / 2.0).asin() / @flare.abs()
+  2.0 * min(@flare.abs() * chord / 2.0, 1.0).asin() / @flare.abs()
 }
 
 // At least the largest sweep from a center at `rise` to any point within `distance` of it, but no
@@ -195,6 +200,8 @@ internal fn Surface.widest_sweep(self, rise: F64, distance: F64) -> F64 {
   narrowest = @radius_at(rise) - @flare.abs() * distance
   if narrowest * tau <= distance { tau } else { distance / narrowest }
 }
+
+internal fn Surface.is_cylinder(self) -> Bool { @flare == 0.0 }
 
 internal fn Surface.widest_radius(self) -> F64 { max(@bottom_radius, @radius_at(@length)) }
 
