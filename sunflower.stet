@@ -18,6 +18,7 @@ pub type Point = surface.Point
 pub type Stack<Item: Owned> = stack.Stack<Item>
 pub type BadTolerance = stack.BadTolerance
 pub type StackError = stack.StackError
+pub type StartError = stack.StartError
 
 // The fixed-angle layout on a flat disk.
 pub type Head<Item: Owned> = head.Head<Item>

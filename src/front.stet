@@ -60,6 +60,25 @@ type Support { position: Int, is_rim: Bool }
 
 internal fn Front.new(surface: Surface, tolerance: F64) -> Front { Front { surface, tolerance } }
 
+// A closed front, which goes counterclockwise through the disks whose numbers are in `order`.
+internal fn Front.through(surface: Surface, tolerance: F64, disks: [Disk], order: [Size]) -> Front {
+  var stops = List<Stop>(), turns = 0
+  for item in order {
+    if stops.last() is some(last) and disks[item].angle < last.disk.angle { turns += 1 }
+    stops.push(Stop { item, disk: disks[item], turns, is_followed_by_rim: false })
+  }
+
+  for at, stop in stops {
+    next = stops[(at + 1) % stops.size]
+    (older, newer) = if stop.item < next.item { (stop, next) } else { (next, stop) }
+    if not (older.item < newer.item and surface.touches(older.disk, newer.disk, tolerance)) {
+      panic("each disk of a closed front touches the next")
+    }
+  }
+
+  Front { surface, tolerance, stops }
+}
+
 internal fn Front.size(self) -> Size { @stops.size }
 
 // The disk at a position, with its turns added to its angle.

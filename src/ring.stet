@@ -166,3 +166,15 @@ internal fn Ring.disks(self) -> List<Disk> {
     @disk_on(item / @repeats, tau * share / F64(@repeats))
   })
 }
+
+// The disks' numbers, going counterclockwise from the last one.
+internal fn Ring.order(self) -> List<Size> {
+  var items = List<Size>(), level = @levels() - 1, repeat = @repeats - 1
+  for _ in 0..@repeats * @levels() {
+    items.push(level * @repeats + repeat)
+    level = @level_after(level)
+    if level == 0 { repeat = (repeat + 1) % @repeats }
+  }
+
+  items
+}

@@ -1,9 +1,10 @@
 // Stacks disks on a cylinder or a cone, each in the lowest gap that's open to it.
 
-import ./counts { Hand }
+import ./counts { Counts, Hand }
 import ./front { Front, next_around }
 import ./pattern { Pattern }
 import ./resting { resting_place }
+import ./ring { fitting_ring }
 import ./surface { Disk, Surface, is_length }
 
 pub type Stack<Item: Owned> { pub readonly pattern: Pattern<Item>, front: Front }
@@ -64,6 +65,28 @@ StackError is Shown {
   }
 }
 
+// A start fails with the first of these that applies.
+pub type StartError =
+  | not_empty
+  | bad_counts
+  | wrong_number
+  | bad_radius
+  | too_small(F64)
+  | does_not_fit
+
+StartError is Shown {
+  fn text(self) -> Text {
+    match self {
+      :not_empty => "only an empty stack can be started"
+      :bad_counts => "each count must be at least 1, and no more than twice the other"
+      :wrong_number => "a start takes as many items as its two counts add up to"
+      :bad_radius => StackError.bad_radius.text()
+      :too_small(smallest) => StackError.too_small(smallest).text()
+      :does_not_fit => "a ring with these counts and this radius doesn't fit the surface"
+    }
+  }
+}
+
 // The tolerance is a length. It's how far two disks may overlap, how far apart they may be and
 // still touch, and how close two places' rises have to be for a tie. The default is a billionth of
 // the surface's widest radius, or the finest that's allowed if that's more.
@@ -91,31 +114,66 @@ pub fn Stack.add(edit self, take item: Item, radius: F64) -> Size fails StackErr
     }
   }
 
-  (surface, tolerance) = (@pattern.surface, @pattern.tolerance)
   if not is_length(radius) { fail :bad_radius }
-
-  // Disks that aren't much larger than the tolerance could touch across each other, and the front
-  // would no longer separate above from below.
-  smallest = 10.0 * tolerance
-  if not is_at_least(radius, smallest) { fail :too_small(smallest) }
+  if not is_at_least(radius, @smallest_radius()) { fail :too_small(@smallest_radius()) }
 
   disk = resting_place(@front, radius) else fail :no_room
   index = @pattern.placed.size
-  touched = @pattern.touched_by(disk)
 
   // The search only looked at nearby parts of the front. This checks its answer against everything.
-  is_free = touched.all(older => surface.gap(@pattern.placed[older].disk, disk) >= -tolerance)
-  if not (is_free and surface.holds(disk, tolerance)) { panic("a resting place must be free") }
-  prove every older in 0..index {
-    not overlaps(surface, tolerance, @pattern.placed[older].disk, disk)
-  }
-
+  touched = touched_from_free_place(@pattern, disk)
   parents = @front.parents(disk)
   @front.add(index, disk)
   spec before = @pattern.placed
   @pattern.add(item, disk, touched, parents, @front.counts())
   prove every older in 0..index { identical(@pattern.placed[older].disk, before[older].disk) }
   index
+}
+
+// Places the first items together, as a closed zigzag that has `left` and `right` spirals. It takes
+// one item for each spiral, and numbers them by level and then by angle.
+pub fn Stack.start(edit self, left: Int, right: Int, radius: F64, take items: List<Item>)
+    fails StartError uses nothing {
+  if not @pattern.placed.is_empty() { fail :not_empty }
+  if left < 1 or right < 1 or (left - right).abs() > min(left, right) { fail :bad_counts }
+  if items.size - left != right { fail :wrong_number }
+  if not is_length(radius) { fail :bad_radius }
+  if not is_at_least(radius, @smallest_radius()) { fail :too_small(@smallest_radius()) }
+
+  (surface, tolerance) = (@pattern.surface, @pattern.tolerance)
+  ring = fitting_ring(surface, tolerance, Counts { left, right }, radius) else fail :does_not_fit
+  disks = ring.disks()
+  front = Front.through(surface, tolerance, disks, ring.order())
+  counts = front.counts()
+  if counts != Counts { left, right } { panic("a ring that fits has the counts it was made for") }
+
+  // The contacts don't go all the way around until the last item.
+  var pattern = Pattern<Item>.new(surface, tolerance)
+  for index, item in take items {
+    disk = disks[index]
+    touched = touched_from_free_place(pattern, disk)
+    so_far = if index == disks.size - 1 { counts } else { Counts { left: 0, right: 0 } }
+    pattern.add(item, disk, touched, front.parents(disk), so_far)
+  }
+
+  self = Stack { pattern, front }
+}
+
+// Disks that aren't much larger than the tolerance could touch across each other, and the front
+// would no longer separate above from below.
+fn Stack.smallest_radius(self) -> F64 { 10.0 * @pattern.tolerance }
+
+// The numbers of the items that a new disk touches. It panics if the disk overlaps anything.
+fn touched_from_free_place<Item: Owned>(pattern: Pattern<Item>, disk: Disk) -> List<Size> {
+  (surface, tolerance) = (pattern.surface, pattern.tolerance)
+  touched = pattern.touched_by(disk)
+  is_free = touched.all(older => surface.gap(pattern.placed[older].disk, disk) >= -tolerance)
+  if not (is_free and surface.holds(disk, tolerance)) { panic("a new disk's place must be free") }
+  prove every older in 0..pattern.placed.size {
+    not overlaps(surface, tolerance, pattern.placed[older].disk, disk)
+  }
+
+  touched
 }
 
 // Whether a value is at least a limit, which may have been rounded up: 10 * 0.07 is more than 0.7.

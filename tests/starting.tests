@@ -1,0 +1,105 @@
+import ../sunflower { Counts, Parents, Stack, Surface, Transition, Zone }
+
+const no_spirals = Counts { left: 0, right: 0 }
+
+fn band(height: F64 = 60.0) -> Surface { Surface.cylinder(10.0, height) }
+fn numbers(count: Size) -> List<Int> { List.filled_by(count, index => index) }
+
+fn started(surface: Surface, left: Size, right: Size, radius: F64) -> Stack<Int> {
+  var stack = Stack<Int>.new(surface)
+  stack.start(left, right, radius, numbers(left + right))
+  stack
+}
+
+fn fill(edit stack: Stack<Int>, radius: F64) {
+  loop {
+    _ = stack.add(stack.pattern.placed.size, radius) catch :no_room { break }
+  }
+}
+
+fn is_at(stack: Stack<Int>, index: Size, degrees: F64, rise: F64) -> Bool {
+  disk = stack.pattern.placed[index].disk
+  disk.angle.to_degrees().is_near(degrees, 5e-5) and disk.rise.is_near(rise, 5e-6)
+}
+
+test "a ring's items are ordinary ones, and its last makes the first transition" {
+  stack = started(band(), 8, 13, 2.0)
+  pattern = stack.pattern
+  expect pattern.placed.map(placed => placed.item) == numbers(21)
+  expect is_at(stack, 0, 0.0, 2.0) and is_at(stack, 20, 130.6541, 7.08183)
+  expect pattern.neighbors[0] == [8, 13]
+  expect pattern.placed[20].parents == Parents { left: 12, right: 7 }
+  expect pattern.placed[..20].all(placed => placed.counts == no_spirals)
+
+  (rise, after) = (pattern.placed[20].disk.rise, Counts { left: 8, right: 13 })
+  expect pattern.transitions() == [Transition { index: 20, rise, before: no_spirals, after }]
+}
+
+test "a ring with two items on each level" {
+  pattern = started(Surface.cylinder(2.5, 20.0), 4, 6, 1.0).pattern
+  expect pattern.neighbors[0] == [5, 6] and pattern.counts() == Counts { left: 4, right: 6 }
+}
+
+test "a started band keeps its counts until it's full" {
+  var stack = started(band(), 8, 13, 2.0)
+  fill(edit stack, 2.0)
+  pattern = stack.pattern
+  expect is_at(stack, 21, 353.1868, 7.33593) and pattern.neighbors[21][..2] == [8, 13]
+  expect pattern.placed.size == 221 and pattern.transitions().size == 1
+  expect pattern.zones() == [Zone { first: 20, last: 220, counts: Counts { left: 8, right: 13 } }]
+  expect pattern.spirals(:left).size == 8 and pattern.spirals(:right).size == 13
+}
+
+test "with no start, the band is still a honeycomb" {
+  var stack = Stack<Int>.new(band())
+  fill(edit stack, 2.0)
+  expect stack.pattern.placed.size == 255
+  expect stack.pattern.counts() == Counts { left: 15, right: 15 }
+}
+
+test "a small item doesn't go under the ring" {
+  var stack = started(band(), 8, 13, 2.0)
+  expect stack.add(21, 0.5) == 21
+  expect is_at(stack, 21, 354.4983, 4.30824) and stack.pattern.neighbors[21] == [0, 8]
+  expect stack.pattern.counts() == Counts { left: 9, right: 13 }
+}
+
+test "a pine cone that's started at its base goes down through the Fibonacci numbers" {
+  var stack = started(Surface.cone(20.0, 0.0, 120.0), 21, 34, 2.0)
+  fill(edit stack, 2.0)
+  families = stack.pattern.zones().map(zone => (zone.counts.left, zone.counts.right))
+  expect families[..3] == [(21, 13), (8, 13), (8, 5)]
+}
+
+test "a start that's refused leaves the stack empty, and only one can succeed" {
+  var stack = Stack<Int>.new(band())
+  expect stack.start(5, 8, 2.0, numbers(13)) fails :does_not_fit
+  expect stack.start(13, 21, 2.0, numbers(34)) fails :does_not_fit
+  expect stack.start(0, 1, 2.0, numbers(1)) fails :bad_counts
+  expect stack.start(6, 13, 2.0, numbers(19)) fails :bad_counts
+  expect stack.start(8, 13, 2.0, numbers(each(20, 22))) fails :wrong_number
+  expect stack.pattern.placed.is_empty()
+
+  stack.start(8, 13, 2.0, numbers(21))
+  expect stack.start(8, 13, 2.0, numbers(21)) fails :not_empty
+  expect stack.pattern.placed.size == 21
+}
+
+test "the first failure that applies is the one that's given" {
+  var stack = Stack<Int>.new(band(), 0.1)
+  expect stack.start(13, 6, -1.0, []) fails :bad_counts
+  expect stack.start(12, 6, -1.0, []) fails :wrong_number
+  expect stack.start(12, 6, each(-1.0, F64.nan(), 1e51), numbers(18)) fails :bad_radius
+  expect stack.start(12, 6, 0.99, numbers(18)) fails :too_small(_)
+  expect stack.start(12, 6, 1.0, numbers(18)) fails :does_not_fit
+
+  _ = stack.add(0, 1.0)
+  expect stack.start(13, 6, -1.0, []) fails :not_empty
+}
+
+test "counts at the ends of Int's range are refused like any others" {
+  var stack = Stack<Int>.new(band())
+  (least, most) = (Int.min_value(), Int.max_value())
+  expect stack.start(each(least, -1, 1), each(least, -1, most), 2.0, []) fails :bad_counts
+  expect stack.start(most, most, 2.0, []) fails :wrong_number
+}
