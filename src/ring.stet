@@ -37,6 +37,19 @@ internal fn fitting_ring(surface: Surface, tolerance: F64, counts: Counts, radiu
   none
 }
 
+// The largest pair of neighboring Fibonacci numbers whose ring fits, with the smaller as left.
+internal fn fibonacci_counts(surface: Surface, tolerance: F64, radius: F64) -> Counts? {
+  // A ring is less than three diameters tall, which leaves no area for more disks than this.
+  most_disks = 12.0 * surface.widest_radius() / radius
+  var pairs = List<Counts>(), next = Counts { left: 1, right: 1 }
+  while F64(next.left + next.right) <= most_disks {
+    pairs.push(next)
+    next = Counts { left: next.right, right: next.left + next.right }
+  }
+
+  pairs.last_where(counts => fitting_ring(surface, tolerance, counts, radius) is not none)
+}
+
 // Whether disks are large enough to keep some counts up a cylinder. At this limit a step up and a
 // step down are 60 degrees apart, so the disk in a notch would touch a third one below it.
 fn keeps_pattern(cylinder: Surface, counts: Counts, radius: F64) -> Bool {

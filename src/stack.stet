@@ -4,7 +4,7 @@ import ./counts { Counts, Hand }
 import ./front { Front, next_around }
 import ./pattern { Pattern }
 import ./resting { resting_place }
-import ./ring { fitting_ring }
+import ./ring { fibonacci_counts, fitting_ring }
 import ./surface { Disk, Surface, is_length }
 
 pub type Stack<Item: Owned> { pub readonly pattern: Pattern<Item>, front: Front }
@@ -157,6 +157,14 @@ pub fn Stack.start(edit self, left: Int, right: Int, radius: F64, take items: Li
   }
 
   self = Stack { pattern, front }
+}
+
+// The counts to start with for some radius: the largest pair of neighboring Fibonacci numbers whose
+// ring fits, with the smaller as left. It's none if a start would fail for every such pair.
+pub fn Stack.suitable_counts(self, radius: F64) -> Counts? uses nothing {
+  if not @pattern.placed.is_empty() { return none }
+  if not (is_length(radius) and is_at_least(radius, @smallest_radius())) { return none }
+  fibonacci_counts(@pattern.surface, @pattern.tolerance, radius)
 }
 
 // Disks that aren't much larger than the tolerance could touch across each other, and the front

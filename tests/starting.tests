@@ -103,3 +103,33 @@ test "counts at the ends of Int's range are refused like any others" {
   expect stack.start(each(least, -1, 1), each(least, -1, most), 2.0, []) fails :bad_counts
   expect stack.start(most, most, 2.0, []) fails :wrong_number
 }
+
+fn suitable(surface: Surface, radius: F64) -> Counts? {
+  Stack<Int>.new(surface).suitable_counts(radius)
+}
+
+test "the counts that suit are the Fibonacci pair that fits" {
+  expect suitable(band(each(60.0, 9.2)), 2.0) == Counts { left: 8, right: 13 }
+  expect suitable(Surface.cone(20.0, 0.0, 120.0), 2.0) == Counts { left: 21, right: 34 }
+  expect suitable(Surface.cylinder(1.0, 20.0), 2.0) == Counts { left: 1, right: 1 }
+}
+
+// This is 18.9 diameters around, which is past the limit that 8/13 would have on a cylinder.
+test "of two pairs that fit, the larger suits" {
+  cone = Surface.cone(12.0, 12.1, 60.0)
+  expect started(cone, 8, 13, 2.0) succeeds
+  expect suitable(cone, 2.0) == Counts { left: 13, right: 21 }
+}
+
+test "no counts suit a band that's too short, or a tip" {
+  expect started(band(9.0), 8, 13, 2.0) fails :does_not_fit
+  expect suitable(band(9.0), 2.0) is none
+  expect suitable(Surface.cone(0.0, 11.0, 75.0), 1.0) is none
+}
+
+test "no counts suit a radius that a start would refuse, or a stack that isn't empty" {
+  expect suitable(band(), each(0.0, -2.0, F64.nan(), F64.infinity(), 1e-300, 1e50)) is none
+  expect Stack<Int>.new(band(), 0.19).suitable_counts(2.0) is not none
+  expect Stack<Int>.new(band(), 0.21).suitable_counts(2.0) is none
+  expect started(band(), 8, 13, 2.0).suitable_counts(2.0) is none
+}
