@@ -5,6 +5,10 @@ import math { tau }
 import ./counts { Counts }
 import ./surface { Disk, Surface }
 
+// A ring with more levels than this is judged by a sample of them, so that choosing counts is quick
+// for any radius. Those between two samples are so alike that the error is less than rounding's.
+const most_samples = 10_000
+
 internal type Ring {
   surface: Surface,
   radius: F64,
@@ -103,9 +107,11 @@ fn Ring.total_sweep(self) -> F64 {
 
 // How far around some steps of one kind go, whose lower ends are on the lowest levels.
 fn Ring.sweep_of(self, steps: Int, levels: Int) -> F64 {
+  samples = min(steps, most_samples)
+  weight = F64(steps) / F64(samples)
   var total = 0.0
-  for lower in 0..steps { total += @sweep(F64(lower), levels) }
-  total
+  for sample in 0..samples { total += @sweep((F64(sample) + 0.5) * weight - 0.5, levels) }
+  total * weight
 }
 
 // Some tilt at which the steps go at least a full turn. Steeper steps go less far sideways, but on
@@ -140,7 +146,7 @@ fn Ring.closed_between(self, too_long: F64, end: F64) -> Ring? {
 // nothing but a step brings two disks that close.
 fn Ring.is_clear(self, margin: F64) -> Bool {
   if F64(min(@up, @down)) * @spacing <= margin { return false }
-  for level in 0..@levels() {
+  for level in 0..@levels() by @levels().ceil_div(most_samples) {
     if @has_other_contact(level, margin) { return false }
   }
 

@@ -84,3 +84,14 @@ test "a ring doesn't fit if a step would count as level" {
   expect fitting_ring(cone, 0.049, counts, 1.0) is not none
   expect fitting_ring(cone, 0.051, counts, 1.0) is none
 }
+
+test "a ring that's judged by a sample of its levels still closes to within rounding" {
+  surface = Surface.cone(7000.0, each(0.0, 7000.0, 9000.0), 100.0)
+  ring = fitting_ring(surface, 10.0 * surface.rounding(), Counts { left: 10946, right: 17711 }, 1.0)
+    else panic("it fits")
+  (disks, order) = (ring.disks(), ring.order())
+  for at, item in order {
+    gap = surface.gap(disks[item], disks[order[(at + 1) % order.size]])
+    expect gap.abs() < surface.rounding()
+  }
+}

@@ -1,3 +1,4 @@
+import math { tau }
 import ../sunflower { Counts, Parents, Stack, Surface, Transition, Zone }
 
 const no_spirals = Counts { left: 0, right: 0 }
@@ -132,4 +133,12 @@ test "no counts suit a radius that a start would refuse, or a stack that isn't e
   expect Stack<Int>.new(band(), 0.19).suitable_counts(2.0) is not none
   expect Stack<Int>.new(band(), 0.21).suitable_counts(2.0) is none
   expect started(band(), 8, 13, 2.0).suitable_counts(2.0) is none
+}
+
+// This is 5e11 diameters around, and a Fibonacci pair fits from 0.87 to 1.41 times its right count.
+test "counts are chosen even for the smallest radius that any tolerance allows" {
+  surface = Surface.cone(1.0, each(0.0, 1.0), 1.0)
+  stack = Stack<Int>.new(surface, 1e-13 * tau)
+  expected = Counts { left: 225_851_433_717, right: 365_435_296_162 }
+  expect stack.suitable_counts(1e-12 * tau) == expected
 }
