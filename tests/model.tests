@@ -254,3 +254,56 @@ pub fn Shape.parent(self, disks: [Disk], side: F64) -> Size? {
 
   below.max_by(link => link.heading.sin())?.to
 }
+
+// The starting ring for some counts, by level and then by angle. This tries a thousand spacings
+// from the greatest down, and closes in wherever the ring goes from too short to too long, or back.
+pub fn Shape.starting_ring(self, left: Int, right: Int, radius: F64) -> List<Disk>? {
+  limit = F64(left * left + right * right + left * right).sqrt()
+  if @top == @bottom and tau * @bottom / (2.0 * radius) >= limit { return none }
+
+  g = left.gcd(right)
+  greatest = min(
+    2.0 * radius / F64(max(left, right) / g),
+    (@length() + @tolerance - 2.0 * radius) / F64((left + right) / g - 1),
+  )
+
+  if greatest <= 0.0 { return none }
+  for part in reverse 0..1000 {
+    var low = greatest * F64(part) / 1000.0, high = greatest * F64(part + 1) / 1000.0
+    is_short_at_low = @zigzag(left, right, radius, low).1 < tau
+    if (@zigzag(left, right, radius, high).1 < tau) == is_short_at_low { continue }
+    for _ in 0..50 {
+      middle = (low + high) / 2.0
+      is_short = @zigzag(left, right, radius, middle).1 < tau
+      if is_short == is_short_at_low { low = middle } else { high = middle }
+    }
+
+    disks = @zigzag(left, right, radius, low).0.sorted_by(disk => (disk.rise, disk.angle))
+    has_only_steps = @all_links(disks).all(links => links.count(link => not link.is_rim) == 2)
+    if has_only_steps and @count_spirals(disks) == (left, right) { return disks }
+  }
+
+  none
+}
+
+// The disks that a ring's steps start from, and the angle at which the last step ends.
+fn Shape.zigzag(self, left: Int, right: Int, radius: F64, spacing: F64) -> (List<Disk>, F64) {
+  g = left.gcd(right)
+  var disks = List<Disk>(), level = 0, angle = 0.0
+  for _ in 0..left + right {
+    from = radius + F64(level) * spacing
+    disks.push(Disk { angle, rise: from, radius })
+    level += if level < left / g { right / g } else { -left / g }
+    to = radius + F64(level) * spacing
+    across = max(4.0 * radius * radius - (to - from).powi(2), 0.0).sqrt()
+    angle += if @top == @bottom {
+      across / @bottom
+    } else {
+      // This is the law of cosines for half the angle, which stays accurate far from the tip.
+      sine = across / (2.0 * (@from_tip(from) * @from_tip(to)).sqrt())
+      2.0 * min(sine, 1.0).asin() / @slope().abs()
+    }
+  }
+
+  (disks, angle)
+}

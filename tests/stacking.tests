@@ -1,6 +1,6 @@
 import math { pi, tau }
 import random
-import ../sunflower { Disk, Stack, Surface }
+import ../sunflower { Counts, Disk, Stack, Surface }
 import ./model { Shape }
 
 table Form      | bottom: F64 | top: F64   | height: F64 {
@@ -67,7 +67,11 @@ fn compare_with_model(form: Form, sizes: [F64], fit: Fit, first: Size = 0) {
 fn compare_on(shape: Shape, sizes: [F64], first: Size = 0) {
   var stack = Stack<Int>.new(Surface.cone(shape.bottom, shape.top, shape.height), shape.tolerance)
   for radius in sizes[..first] { _ = try_add(edit stack, radius) }
-  for radius in sizes[first..] {
+  compare_adding(shape, edit stack, sizes[first..])
+}
+
+fn compare_adding(shape: Shape, edit stack: Stack<Int>, sizes: [F64]) {
+  for radius in sizes {
     expected = shape.next_place(disks_of(stack), radius)
     actual = try_add(edit stack, radius)
     expect (actual is none) == (expected is none)
@@ -116,6 +120,74 @@ test "they still agree after hundreds of small items" {
   compare_with_model(each(Form.all), sizes, each(Fit.exact, :coarse), first: 300)
 }
 
+// Compares a start with the model, and then some items that are added to it. It returns the stack
+// if the ring fit.
+fn compare_start(shape: Shape, left: Size, right: Size, radius: F64, sizes: [F64]) -> Stack<Int>? {
+  var stack = Stack<Int>.new(Surface.cone(shape.bottom, shape.top, shape.height), shape.tolerance)
+  expected = shape.starting_ring(left, right, radius)
+  stack.start(left, right, radius, List.filled(left + right, 0)) catch :does_not_fit {
+    expect expected is none and stack.pattern.placed.is_empty()
+    return none
+  }
+
+  places = expected else panic("the model has no ring")
+  for index, placed in stack.pattern.placed {
+    expect placed.disk.radius == radius and placed.disk.rise.is_near(places[index].rise, 1e-8)
+    expect placed.disk.angle.is_near(places[index].angle, 1e-8)
+    expect placed.parents.left == shape.parent(places[..=index], 1.0)
+    expect placed.parents.right == shape.parent(places[..=index], -1.0)
+  }
+
+  compare_adding(shape, edit stack, sizes)
+  stack
+}
+
+// A surface for a ring of unit disks. It's often steep or short, and its bottom is near the size
+// that the ring closes around.
+fn shape_for_ring(edit rng: random.Rng, disks: Size, tolerance: F64) -> Shape {
+  flares = [0.0, 1.0, -1.0, 2.0 * rng.float() - 1.0, -rng.float(), 0.4 * rng.float() - 0.2]
+  flare = flares[rng.below(flares.size)]
+  bottom = max(F64(disks) * (0.5 + 0.6 * rng.float()) / pi - 2.0 * rng.float() * flare, 0.01)
+  length = min(2.0 + 15.0 * rng.float(), if flare < 0.0 { -bottom / flare } else { 20.0 })
+  height = length * (1.0 - flare * flare).sqrt()
+  top = if length * flare + bottom < 1e-9 { 0.0 } else { length * flare + bottom }
+  Shape { bottom, top, height, tolerance }
+}
+
+type Count = u8 where 1 <= it <= 10
+
+test "a start, and the items after it, agree with the model and do no harm" (
+  left: Count,
+  seed: u32,
+  mix: Mix,
+  fit: Fit,
+) {
+  set_time_limit(120s)
+  var rng = random.new(seed)
+  least = Int(left).ceil_div(2)
+  right = least + rng.below(2 * Int(left) - least + 1)
+  sizes = radii(mix, seed, 12)
+  for _ in 0..3 {
+    shape = shape_for_ring(edit rng, left + right, tolerance_for(fit, sizes + [1.0]))
+    stack = compare_start(shape, left, right, 1.0, sizes) else continue
+    check_stack(shape, stack, ring_size: left + right)
+  }
+}
+
+test "the counts that suit are the largest Fibonacci pair that the model can start" (
+  size: Count,
+  seed: u32,
+  fit: Fit,
+) {
+  set_time_limit(120s)
+  var rng = random.new(seed)
+  shape = shape_for_ring(edit rng, 2 * Int(size), tolerance_for(fit, [1.0]))
+  stack = Stack<Int>.new(Surface.cone(shape.bottom, shape.top, shape.height), shape.tolerance)
+  pairs = [(1, 1), (1, 2), (2, 3), (3, 5), (5, 8), (8, 13), (13, 21), (21, 34)]
+  expected = pairs.last_where(((left, right)) => shape.starting_ring(left, right, 1.0) is not none)
+  expect stack.suitable_counts(1.0) == expected.map(((left, right)) => Counts { left, right })
+}
+
 // The rest of these look for harm, on shapes and tolerances that are too awkward for the model.
 
 table Edge             | bottom: F64 | top: F64          | height: F64 {
@@ -147,7 +219,7 @@ fn check_for_harm(edge: Edge, mix: Mix, seed: u32, fineness: Fineness) {
   check_stack(Shape { bottom: edge.bottom, top: edge.top, height: edge.height, tolerance }, stack)
 }
 
-fn check_stack(shape: Shape, stack: Stack<Int>) {
+fn check_stack(shape: Shape, stack: Stack<Int>, ring_size: Size = 0) {
   (disks, tolerance) = (disks_of(stack), shape.tolerance)
   expect not disks.is_empty()
   for index, disk in disks {
@@ -168,6 +240,7 @@ fn check_stack(shape: Shape, stack: Stack<Int>) {
     }
 
     // Nothing that's lowered straight down gets further than this disk did.
+    if index < ring_size { continue }
     lower = disk.rise - tolerance - 1e-6
     for tenth in 0..10 {
       probe = Disk { angle: F64(tenth) * tau / 10.0, rise: lower, radius: disk.radius }
