@@ -1,4 +1,5 @@
 import math { tau }
+import random
 import ../sunflower { Counts, Parents, Stack, Surface, Transition, Zone }
 
 const no_spirals = Counts { left: 0, right: 0 }
@@ -141,4 +142,78 @@ test "counts are chosen even for the smallest radius that any tolerance allows" 
   stack = Stack<Int>.new(surface, 1e-13 * tau)
   expected = Counts { left: 225_851_433_717, right: 365_435_296_162 }
   expect stack.suitable_counts(1e-12 * tau) == expected
+}
+
+// Starts a cylinder that's some way through the range for its counts, and fills it.
+fn check_counts_are_kept(left: Size, right: Size, radius: F64, way: F64, diameters_tall: F64) {
+  least = 1.001 * F64(left * left + right * right - left * right).sqrt()
+  most = 0.999 * F64(left * left + right * right + left * right).sqrt()
+  around = least + way * (most - least)
+  surface = Surface.cylinder(2.0 * radius * around / tau, 2.0 * radius * diameters_tall)
+  var stack = started(surface, left, right, radius)
+  fill(edit stack, radius)
+
+  pattern = stack.pattern
+  expect pattern.transitions().size == 1 and pattern.counts() == Counts { left, right }
+  expect pattern.placed[pattern.placed.size - 1].disk.rise > surface.length - 3.0 * radius
+}
+
+test "a cylinder keeps its counts to the top, up to a thousandth from either end of their range" {
+  set_time_limit(120s)
+  (left, right) = (each(1..=16), each(1..=16))
+  if left > 2 * right or right > 2 * left { return }
+  check_counts_are_kept(left, right, 2.54, each(0.0, 0.5, 1.0), 12.0)
+}
+
+type Count = u8 where 1 <= it <= 30
+
+test "it does for any counts and any size" (left: Count, seed: u32) {
+  set_time_limit(120s)
+  var rng = random.new(seed)
+  least = Int(left).ceil_div(2)
+  right = least + rng.below(2 * Int(left) - least + 1)
+  check_counts_are_kept(left, right, 0.1 + rng.float(), rng.float(), 12.0)
+}
+
+// Whatever counts suit can be started, and can be built on.
+fn check_suitable(take stack: Stack<Int>, radius: F64) {
+  counts = stack.suitable_counts(radius) else return
+  if counts.right > 200 { return }
+
+  var grown = stack
+  grown.start(counts.left, counts.right, radius, numbers(counts.left + counts.right))
+  expect grown.pattern.counts() == counts
+  for scale in [1.0, 0.5, 2.0] {
+    _ = grown.add(0, scale * radius) catch _ { continue }
+  }
+}
+
+// Round measures often put a ring exactly on a limit, or against a tip.
+test "counts that suit can be started, on every small surface with round measures" {
+  set_time_limit(120s)
+  (bottom, top, height) = (each(0..=8), each(0..=8), each(0, 1, 2, 3, 4, 8))
+  surface = Surface.cone(F64(bottom), F64(top), F64(height)) catch _ { return }
+  for tolerance in [1e-11, 0.1] { check_suitable(Stack<Int>.new(surface, tolerance), 1.0) }
+}
+
+test "any numbers at all are started or refused, and never cause a panic" (
+  measures: [F64; 3],
+  tolerance: F64?,
+  left: Count,
+  right: Count,
+  size: F64?,
+) {
+  set_time_limit(120s)
+  surface = Surface.cone(measures[0].abs(), measures[1].abs(), measures[2].abs()) catch _ { return }
+  var stack = Stack<Int>.new(surface, tolerance) catch _ { return }
+
+  // A ring hardly ever fits by chance, so the radius is often one that's about right.
+  radius = size?.abs() else (0.7 * tau * surface.radius_at(0.0) / F64(left + right))
+  check_suitable(stack, radius)
+  stack.start(left, right, radius, numbers(left + right)) catch _ {
+    expect stack.pattern.placed.is_empty()
+    return
+  }
+
+  expect stack.pattern.counts() == Counts { left, right }
 }
