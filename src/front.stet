@@ -62,14 +62,32 @@ internal fn Front.new(surface: Surface, tolerance: F64) -> Front { Front { surfa
 
 // A closed front, which goes counterclockwise through the disks whose numbers are in `order`.
 internal fn Front.through(surface: Surface, tolerance: F64, disks: [Disk], order: [Size]) -> Front {
+  claim identical(result.surface, surface) and identical(result.tolerance, tolerance)
+  claim result.stops.size == order.size and not result.has_bare_rim()
+  claim every at, stop in result.stops {
+    stop.item == order[at] and stop.item < disks.size and identical(stop.disk, disks[stop.item])
+  }
+
   var stops = List<Stop>(), turns = 0
-  for item in order {
+  for done, item in order {
+    invariant stops.size == done
+    invariant every at, stop in stops {
+      stop.item == order[at]
+        and stop.item < disks.size
+        and identical(stop.disk, disks[stop.item])
+        and not stop.is_followed_by_rim
+    }
+
     if stops.last() is some(last) and disks[item].angle < last.disk.angle { turns += 1 }
     stops.push(Stop { item, disk: disks[item], turns, is_followed_by_rim: false })
   }
 
   for at, stop in stops {
-    next = stops[(at + 1) % stops.size]
+    invariant every before in 0..at {
+      is_linked(surface, tolerance, stops[before], stops[next_around(before, stops.size)])
+    }
+
+    next = stops.get(at + 1) else stops[0]
     (older, newer) = if stop.item < next.item { (stop, next) } else { (next, stop) }
     if not (older.item < newer.item and surface.touches(older.disk, newer.disk, tolerance)) {
       panic("each disk of a closed front touches the next")

@@ -11,7 +11,7 @@ const most_samples = 10_000
 
 internal type Ring {
   surface: Surface,
-  radius: F64,
+  internal readonly radius: F64,
   // The zigzag visits every level once, and does that this many times on its way around.
   repeats: Int,
   // How many levels a step up climbs, and how many a step down descends.
@@ -27,6 +27,10 @@ internal type Ring {
 // The ring with the greatest spacing that fits, or none if none does. It keeps clear of each limit
 // by more than rounding can move a disk.
 internal fn fitting_ring(surface: Surface, tolerance: F64, counts: Counts, radius: F64) -> Ring? {
+  claim if result is some(ring) {
+    ring.size() == counts.left + counts.right and identical(ring.radius, radius)
+  }
+
   if surface.is_cylinder() and not keeps_pattern(surface, counts, radius) { return none }
 
   repeats = counts.left.gcd(counts.right)
@@ -43,15 +47,33 @@ internal fn fitting_ring(surface: Surface, tolerance: F64, counts: Counts, radiu
 
 // The largest pair of neighboring Fibonacci numbers whose ring fits, with the smaller as left.
 internal fn fibonacci_counts(surface: Surface, tolerance: F64, radius: F64) -> Counts? {
+  claim if result is some(counts) {
+    are_fibonacci_neighbors(counts.left, counts.right)
+      and 1 <= counts.left <= counts.right <= 2 * counts.left
+      and fitting_ring(surface, tolerance, counts, radius) is not none
+  }
+
   // A ring is less than three diameters tall, which leaves no area for more disks than this.
   most_disks = 12.0 * surface.widest_radius() / radius
   var pairs = List<Counts>(), next = Counts { left: 1, right: 1 }
   while F64(next.left + next.right) <= most_disks {
+    invariant every counts in pairs + [next] {
+      are_fibonacci_neighbors(counts.left, counts.right)
+        and 1 <= counts.left <= counts.right <= 2 * counts.left
+    }
+
     pairs.push(next)
     next = Counts { left: next.right, right: next.left + next.right }
   }
 
   pairs.last_where(counts => fitting_ring(surface, tolerance, counts, radius) is not none)
+}
+
+internal spec fn are_fibonacci_neighbors(smaller: Int, larger: Int) -> Bool {
+  decreases larger
+
+  if not (0 < smaller < larger) { return smaller == 1 and larger == 1 }
+  are_fibonacci_neighbors(larger - smaller, smaller)
 }
 
 // Whether disks are large enough to keep some counts up a cylinder. At this limit a step up and a
@@ -63,6 +85,7 @@ fn keeps_pattern(cylinder: Surface, counts: Counts, radius: F64) -> Bool {
 }
 
 fn Ring.levels(self) -> Int { @up + @down }
+internal fn Ring.size(self) -> Int { @repeats * @levels() }
 fn Ring.longer_step(self) -> F64 { F64(max(@up, @down)) }
 fn Ring.rise_at(self, level: F64) -> F64 { @radius + level * @spacing }
 
@@ -160,7 +183,7 @@ fn Ring.has_other_contact(self, first: Int, margin: F64) -> Bool {
 
   reach = @surface.widest_sweep(disk.rise, 2.0 * @radius + margin)
   var level = @level_after(first), sweep = @sweep_after(first)
-  for _ in 2..@repeats * @levels() {
+  for _ in 2..@size() {
     sweep += @sweep_after(level)
     level = @level_after(level)
     if sweep > reach { break }
@@ -172,6 +195,8 @@ fn Ring.has_other_contact(self, first: Int, margin: F64) -> Bool {
 
 // The disks, by level and then by angle.
 internal fn Ring.disks(self) -> List<Disk> {
+  claim result.size == @size() and every disk in result { identical(disk.radius, @radius) }
+
   var sweeps = List.filled(@levels(), 0.0), level = 0, total = 0.0
   for _ in 0..@levels() {
     sweeps[level] = total
@@ -180,7 +205,7 @@ internal fn Ring.disks(self) -> List<Disk> {
   }
 
   // Dividing by the total shares its rounding among the steps. The last would otherwise get it all.
-  List.filled_by(@repeats * @levels(), item => {
+  List.filled_by(@size(), item => {
     share = F64(item % @repeats) + sweeps[item / @repeats] / total
     @disk_on(item / @repeats, tau * share / F64(@repeats))
   })
@@ -188,11 +213,13 @@ internal fn Ring.disks(self) -> List<Disk> {
 
 // The disks' numbers, going counterclockwise from the last one.
 internal fn Ring.order(self) -> List<Size> {
-  var items = List<Size>(), level = @levels() - 1, repeat = @repeats - 1
-  for _ in 0..@repeats * @levels() {
-    items.push(level * @repeats + repeat)
+  claim result.size > 0 and result[0] == @size() - 1
+
+  var items: List<Size> = [@size() - 1], level = @levels() - 1, repeat = @repeats - 1
+  for _ in 1..@size() {
     level = @level_after(level)
     if level == 0 { repeat = (repeat + 1) % @repeats }
+    items.push(level * @repeats + repeat)
   }
 
   items

@@ -4,7 +4,7 @@ import ./counts { Counts, Hand }
 import ./front { Front, next_around }
 import ./pattern { Pattern }
 import ./resting { resting_place }
-import ./ring { fibonacci_counts, fitting_ring }
+import ./ring { are_fibonacci_neighbors, fibonacci_counts, fitting_ring }
 import ./surface { Disk, Surface, is_length }
 
 pub type Stack<Item: Owned> { pub readonly pattern: Pattern<Item>, front: Front }
@@ -150,10 +150,31 @@ pub fn Stack.start(edit self, left: Int, right: Int, radius: F64, take items: Li
   // The contacts don't go all the way around until the last item.
   var pattern = Pattern<Item>.new(surface, tolerance)
   for index, item in take items {
+    invariant pattern.placed.size == index
+    invariant identical(pattern.surface, surface) and identical(pattern.tolerance, tolerance)
+    invariant every at, placed in pattern.placed {
+      identical(placed.item, (old items)[at])
+        and identical(placed.disk, disks[at])
+        and placed.counts
+          == (if at == disks.size - 1 { counts } else { Counts { left: 0, right: 0 } })
+        and surface.holds(placed.disk, tolerance)
+        and (every older in 0..at { not overlaps(surface, tolerance, disks[older], disks[at]) })
+        and every hand: Hand {
+          if placed.parents.on(hand) is some(parent) {
+            disks[parent].rise < disks[at].rise - tolerance
+          }
+        }
+    }
+
     disk = disks[index]
     touched = touched_from_free_place(pattern, disk)
+    parents = front.parents(disk)
+    if Hand.all.any(hand => parents.on(hand) is some(parent) and parent >= index) {
+      panic("a ring's lower items come first")
+    }
+
     so_far = if index == disks.size - 1 { counts } else { Counts { left: 0, right: 0 } }
-    pattern.add(item, disk, touched, front.parents(disk), so_far)
+    pattern.add(item, disk, touched, parents, so_far)
   }
 
   self = Stack { pattern, front }
@@ -162,9 +183,24 @@ pub fn Stack.start(edit self, left: Int, right: Int, radius: F64, take items: Li
 // The counts to start with for some radius: the largest pair of neighboring Fibonacci numbers whose
 // ring fits, with the smaller as left. It's none if a start would fail for every such pair.
 pub fn Stack.suitable_counts(self, radius: F64) -> Counts? uses nothing {
+  // These are all that a start needs to succeed, given the right number of items.
+  claim if result is some(counts) {
+    @pattern.placed.size == 0
+      and 1 <= counts.left <= counts.right <= 2 * counts.left
+      and is_length(radius)
+      and is_at_least(radius, 10.0 * @pattern.tolerance)
+      and @has_ring_for(counts, radius)
+  }
+
+  claim if result is some(counts) { are_fibonacci_neighbors(counts.left, counts.right) }
+
   if not @pattern.placed.is_empty() { return none }
   if not (is_length(radius) and is_at_least(radius, @smallest_radius())) { return none }
   fibonacci_counts(@pattern.surface, @pattern.tolerance, radius)
+}
+
+fn Stack.has_ring_for(self, counts: Counts, radius: F64) -> Bool {
+  fitting_ring(@pattern.surface, @pattern.tolerance, counts, radius) is not none
 }
 
 // Disks that aren't much larger than the tolerance could touch across each other, and the front
@@ -173,14 +209,15 @@ fn Stack.smallest_radius(self) -> F64 { 10.0 * @pattern.tolerance }
 
 // The numbers of the items that a new disk touches. It panics if the disk overlaps anything.
 fn touched_from_free_place<Item: Owned>(pattern: Pattern<Item>, disk: Disk) -> List<Size> {
+  claim pattern.surface.holds(disk, pattern.tolerance)
+  claim every older in pattern.placed {
+    not overlaps(pattern.surface, pattern.tolerance, older.disk, disk)
+  }
+
   (surface, tolerance) = (pattern.surface, pattern.tolerance)
   touched = pattern.touched_by(disk)
   is_free = touched.all(older => surface.gap(pattern.placed[older].disk, disk) >= -tolerance)
   if not (is_free and surface.holds(disk, tolerance)) { panic("a new disk's place must be free") }
-  prove every older in 0..pattern.placed.size {
-    not overlaps(surface, tolerance, pattern.placed[older].disk, disk)
-  }
-
   touched
 }
 
