@@ -9,6 +9,17 @@ fn family(pattern: Pattern<Int>) -> List<Int> {
   [counts.left, counts.right].sorted().map(count => Int(count))
 }
 
+// Whether a wide band keeps the counts that it's started with.
+fn band_keeps_its_counts() -> Bool {
+  var band = Stack<Int>.new(Surface.cylinder(250.0, 2000.0))
+  counts = band.suitable_counts(1.0) else return false
+  band.start(counts.left, counts.right, 1.0, List.filled(counts.left + counts.right, 0))
+  while band.pattern.placed.size < item_count { _ = band.add(0, 1.0) }
+
+  Console.print("band {family(band.pattern)}")
+  family(band.pattern) == [377, 610] and band.pattern.transitions().size == 1
+}
+
 fn main() -> u8 {
   var cone = Stack<Int>.new(Surface.cone(0.0, 150.0, 2000.0))
   var head = Head<Int>.new(sunflower.pressed)
@@ -19,5 +30,5 @@ fn main() -> u8 {
 
   (on_cone, on_head) = (family(cone.pattern), family(head.pattern))
   Console.print("cone {on_cone}, head {on_head}")
-  if on_cone == [55, 89] and on_head == [233, 377] { 0 } else { 1 }
+  if on_cone == [55, 89] and on_head == [233, 377] and band_keeps_its_counts() { 0 } else { 1 }
 }
