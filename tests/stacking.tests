@@ -272,6 +272,17 @@ test "no disk overlaps or passes up a lower place, for any sizes" (
   check_for_harm(edge, mix, seed, fineness)
 }
 
+test "nor does one that's added to a starting ring, on every awkward shape that takes one" {
+  set_time_limit(120s)
+  (edge, sizes) = (each(Edge.all), radii(each(Mix.all), 1, 30))
+  shape = Shape { bottom: edge.bottom, top: edge.top, height: edge.height, tolerance: 1e-8 }
+  var stack = Stack<Int>.new(Surface.cone(edge.bottom, edge.top, edge.height), shape.tolerance)
+  counts = stack.suitable_counts(1.0) else return
+  stack.start(counts.left, counts.right, 1.0, List.filled(counts.left + counts.right, 0))
+  for radius in sizes { _ = try_add(edit stack, radius) }
+  check_stack(shape, stack, ring_size: counts.left + counts.right)
+}
+
 // A change of units changes all the rounding, so this fails if rounding settles a tie.
 fn compare_units(bottom: F64, top: F64, height: F64, sizes: [F64], unit: F64) {
   var plain = Stack<Int>.new(Surface.cone(bottom, top, height))

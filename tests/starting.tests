@@ -123,10 +123,14 @@ test "of two pairs that fit, the larger suits" {
   expect suitable(cone, 2.0) == Counts { left: 13, right: 21 }
 }
 
-test "no counts suit a band that's too short, or a tip" {
+test "no counts suit a band that's too short, or a slender cone's tip" {
   expect started(band(9.0), 8, 13, 2.0) fails :does_not_fit
   expect suitable(band(9.0), 2.0) is none
   expect suitable(Surface.cone(0.0, 11.0, 75.0), 1.0) is none
+}
+
+test "a ring can go around the tip of a very wide cone, or a flat disk's center" {
+  expect suitable(Surface.cone(0.0, 8.0, each(0.0, 5.0)), 1.0) == Counts { left: 2, right: 3 }
 }
 
 test "no counts suit a radius that a start would refuse, or a stack that isn't empty" {
