@@ -1,7 +1,8 @@
 # Notes
 
 ## Open questions about the spec
-None.
+- **Should a start be refused where a cylinder would lose its counts?** Rule 10 clashes with the ticket's range and with adding items "as now", in two extremes. There the default tolerance is coarse enough to make a tie or a contact just over a thousandth from an end of the range. One is a ring of over 16,000 items with one count about twice the other, such as 5500/11000 at 1.001 times the lower end. The other is a cylinder that's over ten million diameters tall. Here such a start succeeds, and the counts then change and are reported.
+- **May a starting ring go around a tip?** The ticket says that no pair fits at a tip, which is so on a slender cone. By its definition of fitting, a small ring such as 1/2 or 2/3 does fit at a flat disk's center, or a tip whose sides are 60 degrees or more apart. Here the definition decides, so those counts suit.
 
 ## Rules that must always hold
 1. Adding an item never moves one that's already placed, and an item that's refused changes nothing.
@@ -13,7 +14,7 @@ None.
 7. Every change in the counts is reported, at the item that made it.
 8. An item's parents are older items that it touches, so each traced spiral is a chain of contacts.
 9. A start gives exactly the counts asked for, from real contacts, or it's refused and changes nothing.
-10. On a cylinder, at the default tolerance, items of the starting ring's radius keep its counts all the way to the top. This isn't promised within a thousandth of either end of the range that fits.
+10. On a cylinder, at the default tolerance, items of the starting ring's radius keep its counts all the way to the top. This isn't promised within a thousandth of either end of the range that fits, which means under 1.001 times its lower end or over 0.999 times its upper one. See the first open question.
 11. Every rule on overlaps, rims, neighbors and never moving an item holds for a starting ring too.
 
 ## Other rules

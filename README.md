@@ -40,10 +40,57 @@ demo/main.stet is a longer program, which prints an SVG picture of a cone, a ste
 | `stack.add(item, radius)` | Places an item, and returns its number. It fails with `:no_room`, `:bad_radius` or `:too_small`, and then changes nothing. |
 
 - **Items are disks that lie in the surface,** like stickers, and are measured along it. Use any unit of length. Solid beads are closer through space than along a curved surface, so allow for that if they're large beside its radius.
+- **A disk can't cover a tip,** or a flat surface's center. So a flat disk of radius 3 that's filled from its edge takes six items of radius 1, and refuses a seventh in the middle.
 - **Each takes the lowest place on the front,** which is the ring of touching disks along the top of the stack. It never goes into a hole that's closed off below that.
 - **Ties go to the smallest angle.** So the first item is at angle 0, and the first row runs counterclockwise from it.
 - **The tolerance** is how far two disks may overlap, how far apart they may be and still touch, and how close two places have to be in rise to tie. By default it's a billionth of the surface's widest radius, or 1e-13 of its length if that's more. An item's radius must be at least ten times the tolerance.
-- **Fibonacci counts have to grow from small ones.** Start at the tip of a slender cone, or with items about as wide as the cylinder that slowly shrink. Equal items on a wide rim make a honeycomb, with about as many spirals each way.
+- **Fibonacci counts have to be chosen, or grow from small ones.** Choose them as below, begin at the tip of a slender cone, or use items about as wide as the cylinder that slowly shrink. Otherwise equal items on a wide rim make a honeycomb, with about as many spirals each way.
+
+## Starting from chosen spirals
+```stet
+import garden/sunflower { Stack, Surface }
+
+fn main() {
+  // Set a band of radius 10 and height 60 with stones of radius 2.
+  var band = Stack<Text>.new(Surface.cylinder(10.0, 60.0))
+  counts = band.suitable_counts(2.0) else {
+    Console.print("nothing fits, so try a slightly different radius")
+    return
+  }
+
+  // This is 8 left and 13 right, so the starting ring takes 21 stones.
+  stones = List.filled_by(counts.left + counts.right, stone => "stone {stone}")
+  band.start(counts.left, counts.right, 2.0, stones)
+  loop {
+    _ = band.add("stone {band.pattern.placed.size}", 2.0) catch :no_room { break }
+  }
+
+  // There are 221 stones, still in 8 and 13 spirals.
+  at_top = band.pattern.counts()
+  Console.print("{band.pattern.placed.size} stones, {at_top.left} left, {at_top.right} right")
+}
+```
+
+| Call | What it does |
+|-|-|
+| `stack.suitable_counts(radius)` | Returns the largest pair of neighboring Fibonacci numbers whose ring fits, with the smaller as left. It's none if no pair fits, the radius is bad or too small, or the stack isn't empty. |
+| `stack.start(left, right, radius, items)` | Places `left + right` items on an empty stack, as its starting ring. The counts needn't be Fibonacci numbers, and swapping them gives the mirror image. |
+
+A start that fails changes nothing, and gives the first of these that applies:
+
+| `StartError` | Why |
+|-|-|
+| `:not_empty` | The stack already has items. |
+| `:bad_counts` | A count is under 1, or more than twice the other. |
+| `:wrong_number` | There aren't exactly `left + right` items. |
+| `:bad_radius`, `:too_small` | The radius is one that `add` would refuse. |
+| `:does_not_fit` | The ring doesn't fit. |
+
+- **The starting ring is a closed zigzag of touching disks,** on equally spaced levels. Item 0 is on the bottom rim at angle 0, and the rest are numbered by level and then by angle. They're ordinary items, though they don't take the lowest places, and their counts are 0 and 0 until the last. Later items may be any size, and never go under the ring.
+- **A ring fits** if it closes, lies between the rims, and has no contacts but its own steps. Where rounding would decide that, it may be refused.
+- **On a cylinder, each pair of counts has a range.** With L left and R right, the circumference divided by the items' diameter must be over √(L² + R² − LR) and under √(L² + R² + LR). For 8/13 that's from 11.4 to 18.4. A cone has no such upper limit, as its counts change anyway.
+- **Items of the ring's radius keep its counts all the way up a cylinder,** at the default tolerance. That isn't promised within a thousandth of either end of the range. It can fail a little further in on a cylinder over ten million diameters tall, or for a ring of over 16,000 items with one count about twice the other.
+- **If nothing fits, a slightly different radius may help.** Nothing fits at a slender cone's tip, on some steep cones, or on a band that's too short for the ring, which is up to three diameters tall.
 
 ## The fixed-angle layout
 | Call | What it does |
@@ -67,10 +114,12 @@ Here disks may overlap, and those that do are neighbors. At a spacing of `presse
 
 A stack's counts are those of the steps up and down along its front, and a level step counts as both. They're 0 until the contacts go all the way around. A head's come from the newest item's closest contact on each side: if that's with the item 34 before it, there are 34 spirals of that hand. With mixed sizes the counts can flicker from item to item, and `zones()` leaves that out.
 
-Each item takes time in proportion to the length of the front. On one core, stacking 10,000 equal items on a cone took 0.6 s, and 100,000 took 25 s. A head of 100,000 took 2 s. Items of very different sizes are slower, since every pair of small ones beside a large one is tried. On a flat disk, 4,000 small items took 0.3 s alone, and 3 s beside one that was a thousand times as wide.
+Each item takes time in proportion to the length of the front. On one core, stacking 10,000 equal items on a cone took 0.6 s, and 100,000 took 25 s. A head of 100,000 took 2 s. Items of very different sizes are slower, since every pair of small ones beside a large one is tried. On a flat disk, 4,000 small items took 0.3 s alone, and 3 s beside one that was a thousand times as wide. A starting ring of 4,181 items took 0.3 s, and one of 46,368 took 35 s. Choosing counts took under a second, even for the smallest radius.
 
 ## What's proved
 - Adding an item leaves all the others exactly as they were, and one that's refused changes nothing. It can't use the clock or random numbers.
+- A start that succeeds places the items in the order given, with the radius given. The last has exactly the counts asked for, and the others have 0 and 0. One that's refused changes nothing, and gives the first failure that applies. All that's proved below holds for its items too.
+- Counts that suit are neighboring Fibonacci numbers with the smaller as left, and a start with them and the right number of items isn't refused.
 - Two items are each other's neighbors exactly when they touch. They're listed oldest first, and only once.
 - A stack's counts are exactly those of the steps up and down along its front, or 0 while that has bare rim.
 - The front is a closed chain of placed items that starts at the newest, and each is a neighbor of the next, or a ring that touches itself. The only break is at most one stretch of bare rim, between two items that are on the rim, and once that's closed it stays closed. Of the items on the front, the newest touches only those that the chain joins it to.
@@ -81,7 +130,7 @@ Each item takes time in proportion to the length of the front. On one core, stac
 - `zones()` has exactly the stretches whose counts aren't both 0 and hold for more items than they have spirals, in order.
 - Each item's `center` is the surface's point for its `disk`.
 
-**Checked on every call:** a stacked disk doesn't overlap another, overlap itself or hang over a rim by more than the tolerance, and the first is on the rim unless it's a ring. A disk that broke one of these would cause a panic before it was recorded.
+**Checked on every call:** a stacked disk doesn't overlap another, overlap itself or hang over a rim by more than the tolerance, and the first that's added to an empty stack is on the rim unless it's a ring. Each step of a starting ring is a contact, and the steps give the counts asked for. A disk that broke one of these would cause a panic before it was recorded.
 
 **Only tested:**
 - The formulas for gaps, for whether two disks touch, for points in space and for which side a contact is on. The proofs and the checks take those as they are.
@@ -89,6 +138,8 @@ Each item takes time in proportion to the length of the front. On one core, stac
 - That rounding doesn't settle ties: a change of units leaves the first few dozen items as they were, and a honeycomb stays regular if its rows fit to within nine tenths of the tolerance.
 - That the front is the stack's upper edge and goes around just once, and so that a contact both ways around closes it.
 - Which of its lower contacts are a stacked item's parents, and that it has one wherever it should.
+- Whether a starting ring fits, where its items go, that it has no other contacts, and that no larger Fibonacci pair fits than the one that suits. Code that found no ring at all would meet the claims.
+- That a started cylinder keeps its counts.
 - A head's positions.
 
-A stack's places, ties, parents and counts are compared with a slow model that keeps no front. That's done for the first 30 items and again after 300, on cylinders and cones, with equal and mixed sizes, and at tolerances from 1e-9 to nearly a tenth of the smallest radius. Shapes that are too awkward for the model, such as a flat disk that's filled from its center, are only searched for overlaps, wrong neighbors and lower places that were passed up. A head's neighbors, parents and counts are compared with plain geometry in the plane.
+A stack's places, ties, parents and counts are compared with a slow model that keeps no front. That's done for the first 30 items and again after 300, on cylinders and cones, with equal and mixed sizes, and at tolerances from 1e-9 to nearly a tenth of the smallest radius. So are starting rings of up to 30 items, the 12 items after them, and the counts that suit. Shapes that are too awkward for the model, such as a flat disk that's filled from its center, are only searched for overlaps, wrong neighbors and lower places that were passed up. A head's neighbors, parents and counts are compared with plain geometry in the plane.
