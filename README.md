@@ -118,11 +118,11 @@ Each item takes time in proportion to the length of the front. On one core, stac
 
 ## What's proved
 - Adding an item leaves all the others exactly as they were, and one that's refused changes nothing. It can't use the clock or random numbers.
-- A start that succeeds places the items in the order given, with the radius given. The last has exactly the counts asked for, and the others have 0 and 0. One that's refused changes nothing, and gives the first failure that applies. All that's proved below holds for its items too.
+- A start that succeeds places the items in the order given, with the radius given. The last has exactly the counts asked for, and the others have 0 and 0. One that's refused changes nothing, and gives the first failure that applies. What's proved below of neighbors, counts, parents and spirals holds for its items too.
 - Counts that suit are neighboring Fibonacci numbers with the smaller as left, and a start with them and the right number of items isn't refused.
 - Two items are each other's neighbors exactly when they touch. They're listed oldest first, and only once.
 - A stack's counts are exactly those of the steps up and down along its front, or 0 while that has bare rim.
-- The front is a closed chain of placed items that starts at the newest, and each is a neighbor of the next, or a ring that touches itself. The only break is at most one stretch of bare rim, between two items that are on the rim, and once that's closed it stays closed. Of the items on the front, the newest touches only those that the chain joins it to.
+- The front is a closed chain of placed items that starts at the newest, and each is a neighbor of the next, or a ring that touches itself. The only break is at most one stretch of bare rim, between two items that are on the rim, and once that's closed it stays closed. Of the items on the front, one that `add` has just placed touches only those that the chain joins it to.
 - A head's parents are the new item's closest contacts on each side, and its counts are the steps back to them. A count is 0 only if there's no contact on that side.
 - An item's parents are older items that it touches. In a stack they're lower too, and off to their own side by more than the tolerance.
 - Each traced spiral is a chain of contacts, from parent to child. Every such step is in just one spiral of its hand, and no spiral starts where another ends.

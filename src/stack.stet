@@ -134,6 +134,47 @@ pub fn Stack.add(edit self, take item: Item, radius: F64) -> Size fails StackErr
 // one item for each spiral, and numbers them by level and then by angle.
 pub fn Stack.start(edit self, left: Int, right: Int, radius: F64, take items: List<Item>)
     fails StartError uses nothing {
+  claim if fails { identical(self, old self) }
+  claim if old @pattern.placed.size > 0 {
+    fails :not_empty
+  } else if left < 1 or right < 1 or left > 2 * right or right > 2 * left {
+    fails :bad_counts
+  } else if (old items).size != left + right {
+    fails :wrong_number
+  } else if not is_length(radius) {
+    fails :bad_radius
+  } else if not is_at_least(radius, 10.0 * old @pattern.tolerance) {
+    fails :too_small(_)
+  } else if (old self).has_ring_for(Counts { left, right }, radius) {
+    succeeds
+  } else {
+    fails :does_not_fit
+  }
+
+  // Each item is placed in the order given, and only the last has any counts.
+  claim if succeeds {
+    identical(@pattern.surface, old @pattern.surface)
+      and identical(@pattern.tolerance, old @pattern.tolerance)
+      and @pattern.placed.size == (old items).size
+      and every index, placed in @pattern.placed {
+        is_last = index == left + right - 1
+        identical(placed.item, (old items)[index])
+          and identical(placed.disk.radius, radius)
+          and placed.counts.left == (if is_last { left } else { 0 })
+          and placed.counts.right == (if is_last { right } else { 0 })
+      }
+  }
+
+  claim if succeeds {
+    every placed in @pattern.placed {
+      every hand: Hand {
+        if placed.parents.on(hand) is some(parent) {
+          @pattern.placed[parent].disk.rise < placed.disk.rise - @pattern.tolerance
+        }
+      }
+    }
+  }
+
   if not @pattern.placed.is_empty() { fail :not_empty }
   if left < 1 or right < 1 or (left - right).abs() > min(left, right) { fail :bad_counts }
   if items.size - left != right { fail :wrong_number }
