@@ -1,12 +1,12 @@
 # Notes
 
 ## Open questions about the spec
-- **Should a start be refused where a cylinder would lose its counts?** Rule 10 clashes with the ticket's range and with adding items "as now", in two extremes. There the default tolerance is coarse enough to make a tie or a contact just over a thousandth from an end of the range. One is a ring of over 16,000 items with one count about twice the other, such as 5500/11000 at 1.001 times the lower end. The other is a cylinder that's over ten million diameters tall. Here such a start succeeds, and the counts then change and are reported.
-- **May a starting ring go around a tip?** The ticket says that no pair fits at a tip, which is so on a slender cone. By its definition of fitting, a small ring such as 1/2 or 2/3 does fit at a flat disk's center, or a tip whose sides are 60 degrees or more apart. Here the definition decides, so those counts suit.
+- **What if a new height would cut through items?** The ticket's four refusals don't cover that, but rule 2 doesn't let a disk hang over the rim, and a move can't change the items. Here the move is refused, for a fifth reason that comes after those four. A rim that cuts in by no more than the tolerance is accepted.
+- **Where does a trim stop if the last item isn't the highest?** The ticket says at the last item's upper edge, but a small item can sit below the edge of a larger, older one, which would then break rule 2. Here the rim comes down to the highest edge of any item instead, just where one would otherwise hang over by more than the tolerance. Refusing the trim would keep the rule too.
 
 ## Rules that must always hold
 1. Adding an item never moves one that's already placed, and an item that's refused changes nothing.
-2. Stacked disks never overlap each other by more than the tolerance, or hang over an end of the surface by more than that.
+2. Stacked disks never overlap each other by more than the tolerance, or hang over an end of the surface by more than that, wherever its top rim is moved.
 3. Each stacked item takes the lowest place that's open to it, and is refused only if there's none. The items of a starting ring are the one exception.
 4. Ties are always settled the same way, so the same items give the same arrangement.
 5. Two items are listed as neighbors exactly when they touch.
@@ -14,8 +14,10 @@
 7. Every change in the counts is reported, at the item that made it.
 8. An item's parents are older items that it touches, so each traced spiral is a chain of contacts.
 9. A start gives exactly the counts asked for, from real contacts, or it's refused and changes nothing.
-10. On a cylinder, at the default tolerance, items of the starting ring's radius keep its counts all the way to the top. This isn't promised within a thousandth of either end of the range that fits, which means under 1.001 times its lower end or over 0.999 times its upper one. See the first open question.
+10. On a cylinder, at the default tolerance, items of the starting ring's radius keep its counts all the way to the top. This isn't promised within a thousandth of either end of the range that fits, which means under 1.001 times its lower end or over 0.999 times its upper one. It can fail a little further in on a cylinder that's over ten million diameters tall, or was when its tolerance was set, and for a ring of over 16,000 items with one count about twice the other. A start isn't refused for that.
 11. Every rule on overlaps, rims, neighbors and never moving an item holds for a starting ring too.
+12. Moving the top rim changes nothing about the items already placed, and a move that's refused changes nothing at all.
+13. After a move, an item is refused for lack of room only if the new surface has none.
 
 ## Other rules
 - A hole that touching disks have closed off isn't available, even to an item that would fit in it, and nor is the space under a starting ring. A pocket that's still open is available, however narrow the opening, since a bud grows in place and doesn't fall there.
@@ -26,7 +28,7 @@
 - "Lowest" compares the rises of disks' centers, measured up the surface.
 - A disk that's too wide to fit around the bottom of a widening cone moves up until it does, and closes off what's below it. At that rise it goes against an older disk, or to angle 0 if none reaches so high. It stops sooner if it can rest on the stack while overlapping itself by no more than the tolerance.
 - A disk that touches another both ways around, or touches itself, makes a ring. It's listed once as that other's neighbor, and never as its own.
-- Lengths must be from 1e-50 to 1e50, so that their products can't overflow. A surface's measures and a head's tolerance may also be 0.
+- Lengths that a caller gives must be from 1e-50 to 1e50, so that their products can't overflow. A new surface's measures and a head's tolerance may also be 0. A top radius or a trimmed height that follows from a move has no such limit.
 - A stack's tolerance must be at least 1e-13 of the surface's length or widest circumference, whichever is more. The default is raised to that if it has to be.
 - Tied places that are within twice the tolerance of each other are the same gap. There an item rests exactly against the oldest pair that it can, and the rim is older than any item.
 - An item doesn't rest on two disks, or on one and the rim, if it fits between them to within the tolerance.
@@ -39,3 +41,7 @@
 - A starting ring's levels are as far apart as closes it in exactly one turn. Of the spacings that do, it has the greatest that fits, so a smaller one is used if a greater one would pass the top rim or make another contact.
 - The tolerance applies to a starting ring as to any items. It may hang over the top rim by that much, two items that are that close are a contact, and it doesn't fit if a step climbs no more than that, since a level step would count both ways.
 - Where rounding would decide whether a starting ring fits, it may be refused.
+- A starting ring may go around a tip wherever it fits. A small one such as 1/2 or 2/3 does at a flat disk's center, or a tip whose sides are 60 degrees or more apart.
+- How far a height passes a tip is measured along the axis. How far an item hangs over the rim is measured up the surface.
+- A height that's short of a tip only by rounding means the tip too, and the top radius there is exactly 0.
+- Moving the rim to the height that it already has changes nothing.
