@@ -35,6 +35,9 @@ pub type Surface {
   steepness: F64,
   // The rise of the top rim.
   pub readonly length: F64,
+  // The top rim's z and its radius. They're kept so that they read back exactly as they were given.
+  pub readonly height: F64,
+  pub readonly top_radius: F64,
 }
 
 pub data BadSurface {}
@@ -60,12 +63,27 @@ pub fn Surface.cone(bottom_radius: F64, top_radius: F64, height: F64) -> Surface
   growth = top_radius - bottom_radius
   length = growth.hypot(height)
   if length == 0.0 or max(bottom_radius, top_radius) == 0.0 { fail BadSurface {} }
-  Surface { bottom_radius, flare: growth / length, steepness: height / length, length }
+  Surface {
+    bottom_radius,
+    flare: growth / length,
+    steepness: height / length,
+    length,
+    height,
+    top_radius,
+  }
 }
 
 // A flat disk with no edge.
 internal fn Surface.plane() -> Surface {
-  Surface { bottom_radius: 0.0, flare: 1.0, steepness: 0.0, length: F64.infinity() }
+  length = F64.infinity()
+  Surface {
+    bottom_radius: 0.0,
+    flare: 1.0,
+    steepness: 0.0,
+    length,
+    height: 0.0,
+    top_radius: length,
+  }
 }
 
 // The distance from the axis to the surface.

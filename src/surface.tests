@@ -26,6 +26,12 @@ test "a cone's top rim is where its measures say" {
   expect top.x.is_near(0.0, 1e-12) and top.y.is_near(2.0, 1e-12) and top.z.is_near(4.0, 1e-12)
 }
 
+test "a surface's height and top radius read back exactly" {
+  (top_radius, height) = (each(0.0, 0.7, 11.0), each(0.0, 0.1, 75.0))
+  cone = Surface.cone(3.3, top_radius, height)
+  expect cone.height == height and cone.top_radius == top_radius
+}
+
 test "a gap on a cylinder is measured the shorter way around" {
   cylinder = Surface.cylinder(10.0, 100.0)
   a = Disk { angle: 0.1, rise: 1.0, radius: 1.0 }
