@@ -19,6 +19,7 @@ pub type Stack<Item: Owned> = stack.Stack<Item>
 pub type BadTolerance = stack.BadTolerance
 pub type StackError = stack.StackError
 pub type StartError = stack.StartError
+pub type RimError = stack.RimError
 
 // The fixed-angle layout on a flat disk.
 pub type Head<Item: Owned> = head.Head<Item>

@@ -97,6 +97,12 @@ internal fn Front.through(surface: Surface, tolerance: F64, disks: [Disk], order
   Front { surface, tolerance, stops }
 }
 
+internal fn Front.move_rim(edit self, surface: Surface) {
+  proved require surface.is_shaped_like(@surface)
+
+  @surface = surface
+}
+
 internal fn Front.size(self) -> Size { @stops.size }
 
 // The disk at a position, with its turns added to its angle.

@@ -69,6 +69,15 @@ internal fn Pattern.new(surface: Surface, tolerance: F64) -> Pattern<Item> {
   Pattern { surface, tolerance }
 }
 
+internal fn Pattern.move_rim(edit self, surface: Surface) {
+  proved require surface.is_shaped_like(@surface)
+
+  @surface = surface
+}
+
+// The highest rise that any item reaches.
+internal fn Pattern.crest(self) -> F64? { try @crests.last() }
+
 // The spirals at the growing edge.
 pub fn Pattern.counts(self) -> Counts {
   claim result == @counts_of_first(@placed.size)

@@ -5,7 +5,7 @@ import ./front { Front, next_around }
 import ./pattern { Pattern }
 import ./resting { resting_place }
 import ./ring { are_fibonacci_neighbors, fibonacci_counts, fitting_ring }
-import ./surface { Disk, Surface, is_length }
+import ./surface { Disk, Surface, is_at_least, is_length }
 
 pub type Stack<Item: Owned> { pub readonly pattern: Pattern<Item>, front: Front }
   // No disk hangs over a rim, or overlaps itself or another, by more than the tolerance.
@@ -87,11 +87,27 @@ StartError is Shown {
   }
 }
 
+// A move to a height fails with the first of these that applies. `past_tip` holds the tip's height,
+// and `tolerance_too_fine` holds the finest that the new surface would allow.
+pub type RimError = bad_height | flat | past_tip(F64) | tolerance_too_fine(F64) | cuts_items
+
+RimError is Shown {
+  fn text(self) -> Text {
+    match self {
+      :bad_height => "the height must be from 1e-50 to 1e50"
+      :flat => "a flat surface's rim can't be moved to a height"
+      :past_tip(tip) => "the cone ends in a tip at a height of {tip}"
+      :tolerance_too_fine(finest) => "that height needs a tolerance of at least {finest}"
+      :cuts_items => "a rim at that height would leave an item hanging over it"
+    }
+  }
+}
+
 // The tolerance is a length. It's how far two disks may overlap, how far apart they may be and
 // still touch, and how close two places' rises have to be for a tie. The default is a billionth of
 // the surface's widest radius, or the finest that's allowed if that's more.
 pub fn Stack.new(surface: Surface, tolerance: F64? = none) -> Stack<Item> fails BadTolerance {
-  finest = 10.0 * surface.rounding()
+  finest = finest_tolerance(surface)
   chosen = tolerance else max(1e-9 * surface.widest_radius(), finest)
   if not (chosen.is_finite() and is_at_least(chosen, finest)) { fail BadTolerance { finest } }
   Stack { pattern: Pattern.new(surface, chosen), front: Front.new(surface, chosen) }
@@ -240,9 +256,41 @@ pub fn Stack.suitable_counts(self, radius: F64) -> Counts? uses nothing {
   fibonacci_counts(@pattern.surface, @pattern.tolerance, radius)
 }
 
+// Moves the top rim up or down to a height along the axis. The bottom rim, the slope, the tolerance
+// and the items all stay. A height that passes a tip by no more than the tolerance means the tip.
+pub fn Stack.move_rim(edit self, height: F64) fails RimError uses nothing {
+  (surface, tolerance) = (@pattern.surface, @pattern.tolerance)
+  if not is_length(height) { fail :bad_height }
+  if surface.is_flat() { fail :flat }
+
+  tip = surface.tip_height()
+  if not is_at_least(tip + tolerance, height) { fail :past_tip(tip) }
+
+  moved = surface.with_height(height)
+  finest = finest_tolerance(moved)
+  if not is_at_least(tolerance, finest) { fail :tolerance_too_fine(finest) }
+  if not @fits_under(moved.length) { fail :cuts_items }
+  @move_onto(moved)
+}
+
+// Whether no item would hang over a top rim at some rise by more than the tolerance.
+fn Stack.fits_under(self, rise: F64) -> Bool {
+  crest = @pattern.crest() else return true
+  crest <= rise + @pattern.tolerance
+}
+
+fn Stack.move_onto(edit self, surface: Surface) {
+  proved require surface.is_shaped_like(@pattern.surface), @fits_under(surface.length)
+
+  @pattern.move_rim(surface)
+  @front.move_rim(surface)
+}
+
 fn Stack.has_ring_for(self, counts: Counts, radius: F64) -> Bool {
   fitting_ring(@pattern.surface, @pattern.tolerance, counts, radius) is not none
 }
+
+fn finest_tolerance(surface: Surface) -> F64 { 10.0 * surface.rounding() }
 
 // Disks that aren't much larger than the tolerance could touch across each other, and the front
 // would no longer separate above from below.
@@ -261,9 +309,6 @@ fn touched_from_free_place<Item: Owned>(pattern: Pattern<Item>, disk: Disk) -> L
   if not (is_free and surface.holds(disk, tolerance)) { panic("a new disk's place must be free") }
   touched
 }
-
-// Whether a value is at least a limit, which may have been rounded up: 10 * 0.07 is more than 0.7.
-fn is_at_least(value: F64, limit: F64) -> Bool { value >= limit * (1.0 - 4.0 * F64.epsilon()) }
 
 spec fn overlaps(surface: Surface, tolerance: F64, older: Disk, newer: Disk) -> Bool {
   surface.touches(older, newer, tolerance) and surface.gap(older, newer) < -tolerance

@@ -50,6 +50,11 @@ BadSurface is Shown {
 
 internal fn is_length(value: F64) -> Bool { shortest_length <= value <= longest_length }
 
+// Whether a value is at least a limit, which may have been rounded up: 10 * 0.07 is more than 0.7.
+internal fn is_at_least(value: F64, limit: F64) -> Bool {
+  value >= limit * (1.0 - 4.0 * F64.epsilon())
+}
+
 pub fn Surface.cylinder(radius: F64, height: F64) -> Surface fails BadSurface {
   Surface.cone(radius, radius, height)
 }
@@ -84,6 +89,34 @@ internal fn Surface.plane() -> Surface {
     height: 0.0,
     top_radius: length,
   }
+}
+
+// The same surface with its top rim at another height, or at its tip if that comes first.
+internal fn Surface.with_height(self, height: F64) -> Surface {
+  require not @is_flat()
+
+  // Working the length out again could change its last digit.
+  if height == @height { return self }
+
+  reached = min(height, @tip_height())
+  @with_top_rim(reached / @steepness, reached)
+}
+
+fn Surface.with_top_rim(self, length: F64, height: F64) -> Surface {
+  top_radius = if is_at_least(height, @tip_height()) { 0.0 } else { @radius_at(length) }
+  Surface { ..self, length, height, top_radius }
+}
+
+// The height at which a narrowing cone's sides would meet. It's infinite for any other surface.
+internal fn Surface.tip_height(self) -> F64 {
+  if @flare < 0.0 { @bottom_radius * (@steepness / -@flare) } else { F64.infinity() }
+}
+
+// Whether two surfaces have the same bottom rim and slope, wherever their top rims are.
+pub spec fn Surface.is_shaped_like(self, other: Surface) -> Bool {
+  identical(@bottom_radius, other.bottom_radius)
+    and identical(@flare, other.flare)
+    and identical(@steepness, other.steepness)
 }
 
 // The distance from the axis to the surface.
@@ -220,6 +253,7 @@ internal fn Surface.widest_sweep(self, rise: F64, distance: F64) -> F64 {
 }
 
 internal fn Surface.is_cylinder(self) -> Bool { @flare == 0.0 }
+internal fn Surface.is_flat(self) -> Bool { @height == 0.0 }
 
 internal fn Surface.widest_radius(self) -> F64 { max(@bottom_radius, @radius_at(@length)) }
 

@@ -4,22 +4,22 @@ import ../sunflower { Counts, Parents, Stack, Surface, Transition, Zone }
 
 const no_spirals = Counts { left: 0, right: 0 }
 
-fn band(height: F64 = 60.0) -> Surface { Surface.cylinder(10.0, height) }
-fn numbers(count: Size) -> List<Int> { List.filled_by(count, index => index) }
+pub fn band(height: F64 = 60.0) -> Surface { Surface.cylinder(10.0, height) }
+pub fn numbers(count: Size) -> List<Int> { List.filled_by(count, index => index) }
 
-fn started(surface: Surface, left: Size, right: Size, radius: F64) -> Stack<Int> {
+pub fn started(surface: Surface, left: Size, right: Size, radius: F64) -> Stack<Int> {
   var stack = Stack<Int>.new(surface)
   stack.start(left, right, radius, numbers(left + right))
   stack
 }
 
-fn fill(edit stack: Stack<Int>, radius: F64) {
+pub fn fill(edit stack: Stack<Int>, radius: F64) {
   loop {
     _ = stack.add(stack.pattern.placed.size, radius) catch :no_room { break }
   }
 }
 
-fn is_at(stack: Stack<Int>, index: Size, degrees: F64, rise: F64) -> Bool {
+pub fn is_at(stack: Stack<Int>, index: Size, degrees: F64, rise: F64) -> Bool {
   disk = stack.pattern.placed[index].disk
   disk.angle.to_degrees().is_near(degrees, 5e-5) and disk.rise.is_near(rise, 5e-6)
 }

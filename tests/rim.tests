@@ -1,0 +1,132 @@
+import math { tau }
+import ../sunflower { Counts, Stack, Surface, Zone }
+import ./starting { band, fill, is_at, numbers, started }
+
+fn band_of(count: Size) -> Stack<Int> {
+  var stack = started(band(60.0), 8, 13, 2.0)
+  for item in 21..count { _ = stack.add(item, 2.0) }
+  stack
+}
+
+fn stacked(surface: Surface, radii: [F64], tolerance: F64? = none) -> Stack<Int> {
+  var stack = Stack<Int>.new(surface, tolerance)
+  for item, radius in radii { _ = stack.add(item, radius) }
+  stack
+}
+
+fn has_rim(stack: Stack<Int>, height: F64, top_radius: F64) -> Bool {
+  surface = stack.pattern.surface
+  surface.height.is_near(height, 5e-6) and surface.top_radius.is_near(top_radius, 5e-6)
+}
+
+fn has_same_items(a: Stack<Int>, b: Stack<Int>) -> Bool {
+  a.pattern.placed == b.pattern.placed and a.pattern.neighbors == b.pattern.neighbors
+}
+
+test "a full band that's raised carries on like one that was made that tall" {
+  var stack = started(band(20.0), 8, 13, 2.0), tall = started(band(30.0), 8, 13, 2.0)
+  fill(edit stack, 2.0)
+  expect stack.pattern.placed.size == 63
+
+  stack.move_rim(30.0)
+  fill(edit stack, 2.0)
+  fill(edit tall, 2.0)
+  counts = Counts { left: 8, right: 13 }
+  expect is_at(stack, 63, 339.5603, 18.00778) and stack.pattern.placed.size == 103
+  expect stack.pattern.zones() == [Zone { first: 20, last: 102, counts }]
+  expect has_same_items(stack, tall)
+}
+
+test "a band that's lowered keeps its items, and is full sooner" {
+  var stack = band_of(40)
+  stack.move_rim(20.0)
+  expect has_rim(stack, 20.0, 10.0) and has_same_items(stack, band_of(40))
+  fill(edit stack, 2.0)
+  expect stack.pattern.placed.size == 63
+}
+
+test "a narrowing cone can be raised as far as its tip" {
+  var stack = Stack<Int>.new(Surface.cone(20.0, 10.0, 60.0))
+  stack.move_rim(90.0)
+  expect has_rim(stack, 90.0, 5.0)
+  stack.move_rim(120.0)
+  expect stack.move_rim(121.0) fails :past_tip(_)
+  expect stack.move_rim(each(0.0, -1.0, F64.infinity(), F64.nan())) fails :bad_height
+  expect stack.pattern.surface.height == 120.0 and stack.pattern.surface.top_radius == 0.0
+}
+
+// Dividing gives the same floats as writing out the decimals would.
+test "a height from a tip to one tolerance past it means the tip, however they round" {
+  (bottom, tenths) = (F64(each(2..=12)), F64(each(1..=30)))
+  var stack = Stack<Int>.new(Surface.cone(bottom, bottom - 1.0, tenths / 10.0), 0.1)
+  tip = bottom * tenths / 10.0
+  for height in [tip, (bottom * tenths + 1.0) / 10.0] {
+    stack.move_rim(height)
+    surface = stack.pattern.surface
+    expect surface.top_radius == 0.0 and surface.height.is_near(tip, 1e-13)
+    expect surface.length.is_near(bottom.hypot(tip), 1e-13)
+  }
+
+  expect stack.move_rim(tip + 0.100001) fails :past_tip(_)
+  stack.move_rim(tip - 1e-9)
+  expect stack.pattern.surface.top_radius > 0.0
+}
+
+test "choosing counts and starting go by the new rim" {
+  var stack = Stack<Int>.new(band(9.0))
+  expect stack.suitable_counts(2.0) is none
+  stack.move_rim(9.2)
+  expect stack.suitable_counts(2.0) == Counts { left: 8, right: 13 }
+  expect stack.start(8, 13, 2.0, numbers(21)) succeeds
+  expect stack.move_rim(50_000.0) succeeds
+  expect stack.move_rim(1_000_000.0) fails :tolerance_too_fine(_)
+  expect has_rim(stack, 50_000.0, 10.0) and stack.pattern.tolerance == 1e-8
+
+  var lowered = Stack<Int>.new(band(60.0))
+  lowered.move_rim(9.0)
+  expect lowered.suitable_counts(2.0) is none
+  expect lowered.start(8, 13, 2.0, numbers(21)) fails :does_not_fit
+}
+
+test "the tolerance limits the new length, and the new circumference" {
+  var tube = Stack<Int>.new(band()), funnel = Stack<Int>.new(Surface.cone(0.0, 1.0, 1.0), 1e-8)
+  expect tube.move_rim(1e5) succeeds
+  expect tube.move_rim(1.000001e5) fails :tolerance_too_fine(_)
+  expect funnel.move_rim(1e5 / tau) succeeds
+  expect funnel.move_rim(1.000001e5 / tau) fails :tolerance_too_fine(_)
+}
+
+test "a rim can go back to where it was, even at the finest tolerance" {
+  height = 1e5 * F64(each(1..=100)) / 0.7
+  var stack = Stack<Int>.new(Surface.cone(3.0, each(0.0, 1.0, 3.0, 7.0), height))
+  stack.move_rim(1.0)
+  expect stack.move_rim(height) succeeds
+}
+
+test "a move to the same height changes nothing" {
+  surface = Surface.cone(3.3, F64(each(0..=9)), F64(each(1..=9)))
+  var stack = Stack<Int>.new(surface)
+  stack.move_rim(surface.height)
+  expect stack == Stack<Int>.new(surface)
+}
+
+test "a rim can't cut into any item by more than the tolerance" {
+  // The older item is the one that reaches up to 4.
+  var stack = stacked(band(), [2.0, 1.0], 0.1)
+  expect stack.move_rim(each(0.1, 2.0, 3.89)) fails :cuts_items
+  expect stack == stacked(band(), [2.0, 1.0], 0.1)
+  expect stack.move_rim(3.9) succeeds
+}
+
+test "the first refusal that applies is the one that's given" {
+  var flat = stacked(Surface.cone(20.0, 5.0, 0.0), [1.0])
+  expect flat.move_rim(each(0.0, 0.99e-50, 1.01e50)) fails :bad_height
+  expect flat.move_rim(each(1e-50, 1e50)) fails :flat
+
+  // This one's tip is at a height of a million.
+  var spire = stacked(Surface.cone(10.0, 9.999, 100.0), [1.0])
+  expect spire.move_rim(1.01e50) fails :bad_height
+  expect spire.move_rim(2e6) fails :past_tip(_)
+  expect spire.move_rim(5e5) fails :tolerance_too_fine(_)
+  expect spire.move_rim(1e-50) fails :cuts_items
+}
