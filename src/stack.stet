@@ -88,8 +88,9 @@ StartError is Shown {
 }
 
 // A move to a height fails with the first of these that applies. `past_tip` holds the tip's height,
-// and `tolerance_too_fine` holds the finest that the new surface would allow.
-pub type RimError = bad_height | flat | past_tip(F64) | tolerance_too_fine(F64) | cuts_items
+// and `tolerance_too_fine` holds the finest that the new surface would allow. Only a trim fails
+// with `empty`, and it fails with nothing else.
+pub type RimError = bad_height | flat | past_tip(F64) | tolerance_too_fine(F64) | cuts_items | empty
 
 RimError is Shown {
   fn text(self) -> Text {
@@ -99,6 +100,7 @@ RimError is Shown {
       :past_tip(tip) => "the cone ends in a tip at a height of {tip}"
       :tolerance_too_fine(finest) => "that height needs a tolerance of at least {finest}"
       :cuts_items => "a rim at that height would leave an item hanging over it"
+      :empty => "an empty stack can't be trimmed"
     }
   }
 }
@@ -271,6 +273,15 @@ pub fn Stack.move_rim(edit self, height: F64) fails RimError uses nothing {
   if not is_at_least(tolerance, finest) { fail :tolerance_too_fine(finest) }
   if not @fits_under(moved.length) { fail :cuts_items }
   @move_onto(moved)
+}
+
+// Brings the top rim down to the last item's upper edge, and never raises it. If that would leave
+// an older item hanging over by more than the tolerance, it stops at the highest edge of all.
+pub fn Stack.trim(edit self) fails RimError uses nothing {
+  crest = @pattern.crest() else fail :empty
+  last_edge = @pattern.placed[@pattern.placed.size - 1].disk.top()
+  edge = if @fits_under(last_edge) { last_edge } else { crest }
+  @move_onto(@pattern.surface.cut_at(edge))
 }
 
 // Whether no item would hang over a top rim at some rise by more than the tolerance.

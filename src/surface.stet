@@ -102,8 +102,14 @@ internal fn Surface.with_height(self, height: F64) -> Surface {
   @with_top_rim(reached / @steepness, reached)
 }
 
+// The same surface without what's above some rise, which may be nothing.
+internal fn Surface.cut_at(self, rise: F64) -> Surface {
+  if rise < @length { @with_top_rim(rise, rise * @steepness) } else { self }
+}
+
 fn Surface.with_top_rim(self, length: F64, height: F64) -> Surface {
-  top_radius = if is_at_least(height, @tip_height()) { 0.0 } else { @radius_at(length) }
+  is_at_tip = is_at_least(-@flare * length, @bottom_radius)
+  top_radius = if is_at_tip { 0.0 } else { @radius_at(length) }
   Surface { ..self, length, height, top_radius }
 }
 

@@ -130,3 +130,66 @@ test "the first refusal that applies is the one that's given" {
   expect spire.move_rim(5e5) fails :tolerance_too_fine(_)
   expect spire.move_rim(1e-50) fails :cuts_items
 }
+
+test "a trimmed band has no room, until it's raised again" {
+  var stack = band_of(40)
+  stack.trim()
+  expect has_rim(stack, 13.90958, 10.0) and has_same_items(stack, band_of(40))
+  expect stack.add(40, 2.0) fails :no_room
+
+  trimmed = stack
+  stack.trim()
+  expect stack == trimmed
+
+  stack.move_rim(20.0)
+  expect stack.add(40, 2.0) == 40
+  expect is_at(stack, 40, 261.3081, 12.16367)
+}
+
+test "a cone's top radius follows its rim, and its tolerance doesn't" {
+  var stack = stacked(Surface.cone(0.0, 11.0, 75.0), [1.0; 50])
+  tolerance = stack.pattern.tolerance
+  stack.trim()
+  expect has_rim(stack, 21.08147, 3.09195)
+
+  stack.move_rim(150.0)
+  expect has_rim(stack, 150.0, 22.0)
+  expect stack.pattern.tolerance == tolerance and tolerance.is_near(1.1e-8, 1e-20)
+  expect stack.add(50, 1.0) == 50
+  expect is_at(stack, 50, 194.6704, 20.37851)
+}
+
+test "an empty stack can't be trimmed" {
+  cone = Surface.cone(20.0, 10.0, 60.0)
+  var stack = Stack<Int>.new(cone)
+  expect stack.trim() fails :empty
+  expect stack == Stack<Int>.new(cone)
+}
+
+test "a flat ring can be trimmed, but not moved to a height" {
+  var stack = stacked(Surface.cone(5.0, 20.0, 0.0), [1.0; 3])
+  expect stack.move_rim(1.0) fails :flat
+  stack.trim()
+  expect stack.pattern.surface.height == 0.0 and stack.pattern.surface.top_radius == 7.0
+  fill(edit stack, 1.0)
+  expect stack.pattern.placed.size == 18
+}
+
+test "trimming a flat surface that's filled inward widens its hole" {
+  var stack = stacked(Surface.cone(20.0, each(0.0, 5.0), 0.0), [1.0; 3])
+  stack.trim()
+  expect stack.pattern.surface.height == 0.0 and stack.pattern.surface.top_radius == 18.0
+}
+
+test "a trim doesn't raise the rim to an item that hangs over it" {
+  var stack = stacked(band(3.95), [2.0], 0.1)
+  stack.trim()
+  expect stack == stacked(band(3.95), [2.0], 0.1)
+}
+
+test "a trim stops at an older item only if it would cut in by more than the tolerance" {
+  (last, height) = each((0.5, 4.0), (1.94, 4.0), (1.96, 3.92))
+  var stack = stacked(band(), [1.0, 2.0, last], min(0.1, last / 10.0))
+  stack.trim()
+  expect stack.pattern.surface.height == height
+}
