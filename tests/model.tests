@@ -307,3 +307,31 @@ fn Shape.zigzag(self, left: Int, right: Int, radius: F64, spacing: F64) -> (List
 
   (disks, angle)
 }
+
+// The shape whose sides are some multiple as long.
+fn Shape.stretched(self, scale: F64) -> Shape {
+  Shape { ..self, top: @bottom + (@top - @bottom) * scale, height: @height * scale }
+}
+
+fn Shape.holds_all(self, disks: [Disk]) -> Bool { disks.all(disk => @holds(disk, @tolerance)) }
+
+// The shape after its rim is moved to a height, or none if that's refused.
+pub fn Shape.moved(self, disks: [Disk], height: F64) -> Shape? {
+  if not (1e-50 <= height <= 1e50) or @height == 0.0 { return none }
+
+  var moved = @stretched(height / @height)
+  if moved.top < 0.0 {
+    moved = @stretched(@bottom / (@bottom - @top))
+    if height - moved.height > @tolerance { return none }
+  }
+
+  if @tolerance < 1e-13 * max(moved.length(), tau * max(moved.bottom, moved.top)) { return none }
+  if moved.holds_all(disks) { moved } else { none }
+}
+
+// The shape after it's trimmed, or none if that's refused.
+pub fn Shape.trimmed(self, disks: [Disk]) -> Shape? {
+  cuts = disks.map(disk => @stretched(min((disk.rise + disk.radius) / @length(), 1.0)))
+  at_last = try cuts.last()
+  if at_last.holds_all(disks) { at_last } else { try cuts.max_by(cut => cut.length()) }
+}

@@ -193,3 +193,60 @@ test "a trim stops at an older item only if it would cut in by more than the tol
   stack.trim()
   expect stack.pattern.surface.height == height
 }
+
+test "trimming and raising before every item gives the same stack as leaving the rim alone" {
+  (bottom, top, height) =
+    each((2.0, 2.0, 60.0), (0.0, 11.0, 75.0), (0.0, 9.0, 5.0), (4.0, 0.0, 30.0), (6.0, 0.0, 8.0))
+  sizes = each([1.0, 1.0, 1.0], [1.5, 0.25, 0.7])
+  var still = stacked(Surface.cone(bottom, top, height), [1.0]), moved = copy still
+  for item in 1..60 {
+    moved.trim()
+    moved.move_rim(height)
+    radius = sizes[item % 3]
+    _ = still.add(item, radius) catch :no_room {
+      expect moved.add(item, radius) fails :no_room
+      continue
+    }
+
+    _ = moved.add(item, radius)
+  }
+
+  expect has_same_items(moved, still)
+}
+
+// A height or a radius is often a multiple of the surface's own, or it would hardly ever be
+// accepted.
+type Step = move_to(F64) | scale(u8) | trim | add(u8)
+
+fn take_step(edit stack: Stack<Int>, step: Step) {
+  surface = stack.pattern.surface
+  span = min(surface.length, max(surface.radius_at(0.0), surface.top_radius))
+  match step {
+    :move_to(height) => stack.move_rim(height)
+    :scale(tenths) => stack.move_rim(surface.height * F64(tenths) / 10.0)
+    :trim => stack.trim()
+    :add(parts) => _ = stack.add(0, span / F64(parts))
+  }
+}
+
+test "any moves at all leave every item on the surface, and never cause a panic" (
+  measures: [F64; 3],
+  tolerance: F64?,
+  steps: List<Step>,
+) {
+  first = Surface.cone(measures[0].abs(), measures[1].abs(), measures[2].abs()) catch _ { return }
+  var stack = Stack<Int>.new(first, tolerance) catch _ { return }
+  for step in steps {
+    before = stack
+    take_step(edit stack, step) catch _ { expect stack == before }
+
+    (pattern, surface) = (stack.pattern, stack.pattern.surface)
+    expect pattern.placed[..before.pattern.placed.size] == before.pattern.placed
+    expect surface.top_radius >= 0.0 and (surface.height == 0.0) == (first.height == 0.0)
+    expect step is not :trim or surface.height <= before.pattern.surface.height
+    expect Stack<Int>.new(surface, pattern.tolerance) succeeds
+    for placed in pattern.placed {
+      expect placed.disk.rise + placed.disk.radius <= surface.length + pattern.tolerance
+    }
+  }
+}

@@ -188,6 +188,49 @@ test "the counts that suit are the largest Fibonacci pair that the model can sta
   expect stack.suitable_counts(1.0) == expected.map(((left, right)) => Counts { left, right })
 }
 
+// Trims a stack, or moves its rim to a height that's often near its last item, and compares that
+// with the model. It returns the model's shape afterward.
+fn compare_move(shape: Shape, edit stack: Stack<Int>, edit rng: random.Rng) -> Shape {
+  before = stack
+  disks = disks_of(before)
+  near = (before.pattern.placed.last()?.center.z else 0.0) + 4.0 * rng.float() - 1.0
+  height = if rng.below(3) == 0 { 1e6.pow(rng.float().powi(2)) } else { near }
+  is_trim = rng.below(3) == 0
+  expected = if is_trim { shape.trimmed(disks) } else { shape.moved(disks, height) }
+  (if is_trim { stack.trim() } else { stack.move_rim(height) }) catch _ {
+    expect expected is none and stack == before
+    return shape
+  }
+
+  moved = expected else panic("the model refuses this move")
+  (pattern, surface) = (stack.pattern, stack.pattern.surface)
+  expect surface.height.is_near(moved.height, 1e-8) and surface.top_radius >= 0.0
+  expect surface.top_radius.is_near(moved.top, 1e-8 * max(moved.top, 1.0))
+  expect surface.length.is_near(moved.length(), 1e-8 * moved.length())
+  expect pattern.placed == before.pattern.placed and pattern.neighbors == before.pattern.neighbors
+  expect pattern.tolerance == shape.tolerance
+  moved
+}
+
+test "moves of the rim, and the items between them, agree with the model and do no harm" (
+  form: Form,
+  mix: Mix,
+  seed: u32,
+  fit: Fit,
+) {
+  set_time_limit(120s)
+  sizes = radii(mix, seed, 30)
+  tolerance = tolerance_for(fit, sizes)
+  var shape = Shape { bottom: form.bottom, top: form.top, height: form.height, tolerance }
+  var stack = Stack<Int>.new(Surface.cone(form.bottom, form.top, form.height), tolerance)
+  var rng = random.new(seed)
+  for batch in sizes.chunks(3) {
+    shape = compare_move(shape, edit stack, edit rng)
+    compare_adding(shape, edit stack, batch)
+    if not stack.pattern.placed.is_empty() { check_stack(shape, stack) }
+  }
+}
+
 // The rest of these look for harm, on shapes and tolerances that are too awkward for the model.
 
 table Edge             | bottom: F64 | top: F64          | height: F64 {
