@@ -30,6 +30,10 @@ pub type Pattern<Item: Owned> {
     every older in 0..=newer { not (@placed[older].disk.top() > @crests[newer]) }
   }
 
+  claim every crest in @crests {
+    any placed in @placed { identical(crest, placed.disk.top()) }
+  }
+
   // Two items are each other's neighbors exactly when they touch, and there are no others.
   claim every newer in 0..@placed.size {
     every older in 0..newer {
@@ -67,6 +71,14 @@ spec fn is_ascending(items: [Size]) -> Bool {
 
 internal fn Pattern.new(surface: Surface, tolerance: F64) -> Pattern<Item> {
   Pattern { surface, tolerance }
+}
+
+// Whether this is `before` with nothing changed but where its top rim is.
+pub spec fn Pattern.is_same_but_for_rim(self, before: Pattern<Item>) -> Bool {
+  @surface.is_shaped_like(before.surface)
+    and identical(@tolerance, before.tolerance)
+    and identical(@placed, before.placed)
+    and identical(@neighbors, before.neighbors)
 }
 
 internal fn Pattern.move_rim(edit self, surface: Surface) {

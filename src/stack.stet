@@ -8,6 +8,8 @@ import ./ring { are_fibonacci_neighbors, fibonacci_counts, fitting_ring }
 import ./surface { Disk, Surface, is_at_least, is_length }
 
 pub type Stack<Item: Owned> { pub readonly pattern: Pattern<Item>, front: Front }
+  claim @pattern.tolerance.is_finite() and @pattern.tolerance >= 0.0
+
   // No disk hangs over a rim, or overlaps itself or another, by more than the tolerance.
   claim every index in 0..@pattern.placed.size {
     @pattern.surface.holds(@pattern.placed[index].disk, @pattern.tolerance)
@@ -261,6 +263,29 @@ pub fn Stack.suitable_counts(self, radius: F64) -> Counts? uses nothing {
 // Moves the top rim up or down to a height along the axis. The bottom rim, the slope, the tolerance
 // and the items all stay. A height that passes a tip by no more than the tolerance means the tip.
 pub fn Stack.move_rim(edit self, height: F64) fails RimError uses nothing {
+  spec before = old @pattern
+
+  claim if fails { identical(self, old self) }
+  claim @pattern.is_same_but_for_rim(before) and identical(@front.stops, old @front.stops)
+  claim if not (1e-50 <= height <= 1e50) {
+    fails :bad_height
+  } else if before.surface.height == 0.0 {
+    fails :flat
+  } else if not is_at_least(before.surface.tip_height() + before.tolerance, height) {
+    fails :past_tip(_)
+  } else if not is_at_least(
+    before.tolerance,
+    finest_tolerance(before.surface.with_height(height)),
+  ) {
+    fails :tolerance_too_fine(_)
+  } else if would_cut(before, before.surface.with_height(height).length) {
+    fails :cuts_items
+  } else {
+    succeeds and identical(@pattern.surface, before.surface.with_height(height))
+  }
+
+  claim if succeeds and height <= before.surface.tip_height() { @pattern.surface.height == height }
+
   (surface, tolerance) = (@pattern.surface, @pattern.tolerance)
   if not is_length(height) { fail :bad_height }
   if surface.is_flat() { fail :flat }
@@ -278,6 +303,25 @@ pub fn Stack.move_rim(edit self, height: F64) fails RimError uses nothing {
 // Brings the top rim down to the last item's upper edge, and never raises it. If that would leave
 // an older item hanging over by more than the tolerance, it stops at the highest edge of all.
 pub fn Stack.trim(edit self) fails RimError uses nothing {
+  spec before = old @pattern
+
+  claim if before.placed.size == 0 { fails :empty and identical(self, old self) } else { succeeds }
+  claim @pattern.is_same_but_for_rim(before) and identical(@front.stops, old @front.stops)
+  claim if succeeds { @pattern.surface.length <= before.surface.length }
+
+  // No spare surface is left, and no more is cut off than an item's edge calls for.
+  claim if succeeds {
+    edge = before.placed[before.placed.size - 1].disk.top()
+    if would_cut(before, edge) {
+      any highest in before.placed {
+        @pattern.surface.length == min(highest.disk.top(), before.surface.length)
+          and every placed in before.placed { placed.disk.top() <= highest.disk.top() }
+      }
+    } else {
+      @pattern.surface.length == min(edge, before.surface.length)
+    }
+  }
+
   crest = @pattern.crest() else fail :empty
   last_edge = @pattern.placed[@pattern.placed.size - 1].disk.top()
   edge = if @fits_under(last_edge) { last_edge } else { crest }
@@ -323,4 +367,9 @@ fn touched_from_free_place<Item: Owned>(pattern: Pattern<Item>, disk: Disk) -> L
 
 spec fn overlaps(surface: Surface, tolerance: F64, older: Disk, newer: Disk) -> Bool {
   surface.touches(older, newer, tolerance) and surface.gap(older, newer) < -tolerance
+}
+
+// Whether a top rim at some rise would leave an item hanging over by more than the tolerance.
+spec fn would_cut<Item: Owned>(pattern: Pattern<Item>, rise: F64) -> Bool {
+  not every placed in pattern.placed { placed.disk.top() <= rise + pattern.tolerance }
 }

@@ -39,6 +39,7 @@ pub type Surface {
   pub readonly height: F64,
   pub readonly top_radius: F64,
 }
+  claim @bottom_radius >= 0.0
 
 pub data BadSurface {}
 
