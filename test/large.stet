@@ -20,6 +20,20 @@ fn band_keeps_its_counts() -> Bool {
   family(band.pattern) == [377, 610] and band.pattern.transitions().size == 1
 }
 
+// Whether a short band keeps them too, if it's trimmed and raised again before each item.
+fn moved_band_keeps_its_counts() -> Bool {
+  var band = Stack<Int>.new(Surface.cylinder(250.0, 6.0))
+  band.start(377, 610, 1.0, List.filled(987, 0))
+  while band.pattern.placed.size < item_count {
+    band.trim()
+    band.move_rim(band.pattern.surface.height + 0.01)
+    _ = band.add(0, 1.0)
+  }
+
+  Console.print("moved band {family(band.pattern)}")
+  family(band.pattern) == [377, 610] and band.pattern.transitions().size == 1
+}
+
 fn main() -> u8 {
   var cone = Stack<Int>.new(Surface.cone(0.0, 150.0, 2000.0))
   var head = Head<Int>.new(sunflower.pressed)
@@ -30,5 +44,6 @@ fn main() -> u8 {
 
   (on_cone, on_head) = (family(cone.pattern), family(head.pattern))
   Console.print("cone {on_cone}, head {on_head}")
-  if on_cone == [55, 89] and on_head == [233, 377] and band_keeps_its_counts() { 0 } else { 1 }
+  bands_keep_counts = band_keeps_its_counts() and moved_band_keeps_its_counts()
+  if on_cone == [55, 89] and on_head == [233, 377] and bands_keep_counts { 0 } else { 1 }
 }
