@@ -89,8 +89,50 @@ A start that fails changes nothing, and gives the first of these that applies:
 - **The starting ring is a closed zigzag of touching disks,** on equally spaced levels. Item 0 is on the bottom rim at angle 0, and the rest are numbered by level and then by angle. They're ordinary items, though they don't take the lowest places, and their counts are 0 and 0 until the last. Later items may be any size, and never go under the ring.
 - **A ring fits** if it closes, lies between the rims, and has no contacts but its own steps. Where rounding would decide that, it may be refused.
 - **On a cylinder, each pair of counts has a range.** With L left and R right, the circumference divided by the items' diameter must be over √(L² + R² − LR) and under √(L² + R² + LR). For 8/13 that's from 11.4 to 18.4. A cone has no such upper limit, as its counts change anyway.
-- **Items of the ring's radius keep its counts all the way up a cylinder,** at the default tolerance. That isn't promised within a thousandth of either end of the range. It can fail a little further in on a cylinder over ten million diameters tall, or for a ring of over 16,000 items with one count about twice the other.
+- **Items of the ring's radius keep its counts all the way up a cylinder,** at the default tolerance. That isn't promised within a thousandth of either end of the range. It can fail a little further in on a cylinder that's over ten million diameters tall, or was when its tolerance was set, and for a ring of over 16,000 items with one count about twice the other.
 - **If nothing fits, a slightly different radius may help.** Nothing fits at a slender cone's tip, on some steep cones, or on a band that's too short for the ring, which is up to three diameters tall.
+
+## Moving the top rim
+```stet
+import garden/sunflower { Stack, Surface }
+
+fn main() {
+  // Set 100 stones on a band that only has room for 63.
+  var band = Stack<Int>.new(Surface.cylinder(10.0, 20.0))
+  band.start(8, 13, 2.0, List.filled_by(21, stone => stone))
+  while band.pattern.placed.size < 100 {
+    _ = band.add(band.pattern.placed.size, 2.0) catch :no_room {
+      band.move_rim(band.pattern.surface.height + 20.0)
+    }
+  }
+
+  // The band is now 40 tall. Cutting off what's spare leaves 29.16.
+  band.trim()
+  surface = band.pattern.surface
+  Console.print("height {surface.height.to_fixed(2)}, top radius {surface.top_radius}")
+}
+```
+
+| Call | What it does |
+|-|-|
+| `stack.move_rim(height)` | Moves the top rim up or down to a height, which is measured along the axis. |
+| `stack.trim()` | Brings the top rim down to the last item's upper edge. It never raises the rim, and works on flat surfaces too. It fails with `:empty` if there are no items. |
+| `stack.pattern.surface.height`, `.top_radius` | Say where the top rim is now. |
+
+A move that fails changes nothing. `move_rim` gives the first of these that applies:
+
+| `RimError` | Why |
+|-|-|
+| `:bad_height` | The height isn't from 1e-50 to 1e50. |
+| `:flat` | The surface is flat. |
+| `:past_tip(tip_height)` | The height passes a narrowing cone's tip by more than the tolerance. Up to that, it means the tip. |
+| `:tolerance_too_fine(finest)` | The tolerance would be under 1e-13 of the new surface's length or widest circumference. |
+| `:cuts_items` | An item would hang over the new rim by more than the tolerance. |
+
+- **The items, the bottom rim and the slope stay,** so a cone's top radius follows its height. Adding, starting and choosing counts then go by the new rim.
+- **The tolerance stays the same number,** even if it was the default. A cylinder's default allows a height of 10,000 times its radius, so give a coarser one if you'll raise it further.
+- **A trim doesn't cut into any item by more than the tolerance.** With mixed sizes, an older item can reach further than that above the last. The rim then stops at the highest edge of any item.
+- **Trimming a flat surface can't be undone,** since its rim can't be moved to a height.
 
 ## The fixed-angle layout
 | Call | What it does |
@@ -114,12 +156,15 @@ Here disks may overlap, and those that do are neighbors. At a spacing of `presse
 
 A stack's counts are those of the steps up and down along its front, and a level step counts as both. They're 0 until the contacts go all the way around. A head's come from the newest item's closest contact on each side: if that's with the item 34 before it, there are 34 spirals of that hand. With mixed sizes the counts can flicker from item to item, and `zones()` leaves that out.
 
-Each item takes time in proportion to the length of the front. On one core, stacking 10,000 equal items on a cone took 0.6 s, and 100,000 took 25 s. A head of 100,000 took 2 s. Items of very different sizes are slower, since every pair of small ones beside a large one is tried. On a flat disk, 4,000 small items took 0.3 s alone, and 3 s beside one that was a thousand times as wide. A starting ring of 4,181 items took 0.3 s, and one of 46,368 took 35 s. Choosing counts took under a second, even for the smallest radius.
+Each item takes time in proportion to the length of the front. On one core, stacking 10,000 equal items on a cone took 0.6 s, and 100,000 took 25 s. A head of 100,000 took 2 s. Items of very different sizes are slower, since every pair of small ones beside a large one is tried. On a flat disk, 4,000 small items took 0.3 s alone, and 3 s beside one that was a thousand times as wide. A starting ring of 4,181 items took 0.3 s, and one of 46,368 took 35 s. Choosing counts took under a second, even for the smallest radius. Moving the rim takes the same time however many items there are.
 
 ## What's proved
 - Adding an item leaves all the others exactly as they were, and one that's refused changes nothing. It can't use the clock or random numbers.
 - A start that succeeds places the items in the order given, with the radius given. The last has exactly the counts asked for, and the others have 0 and 0. One that's refused changes nothing, and gives the first failure that applies. What's proved below of neighbors, counts, parents and spirals holds for its items too.
 - Counts that suit are neighboring Fibonacci numbers with the smaller as left, and a start with them and the right number of items isn't refused.
+- Moving the rim, either way, leaves the items, their neighbors, the front, the tolerance, the bottom rim and the slope exactly as they were, and leaves no item hanging over by more than the tolerance. A move that's refused changes nothing.
+- A move to a height gives the first failure that applies, and succeeds if none does. The surface then has exactly that height, unless it's past the tip.
+- A trim is refused only if the stack is empty, and never makes the surface longer. If it shortens it, that's to the last item's edge, or to the highest edge where the last item's would cut too far into another.
 - Two items are each other's neighbors exactly when they touch. They're listed oldest first, and only once.
 - A stack's counts are exactly those of the steps up and down along its front, or 0 while that has bare rim.
 - The front is a closed chain of placed items that starts at the newest, and each is a neighbor of the next, or a ring that touches itself. The only break is at most one stretch of bare rim, between two items that are on the rim, and once that's closed it stays closed. Of the items on the front, one that `add` has just placed touches only those that the chain joins it to.
@@ -134,12 +179,13 @@ Each item takes time in proportion to the length of the front. On one core, stac
 
 **Only tested:**
 - The formulas for gaps, for whether two disks touch, for points in space and for which side a contact is on. The proofs and the checks take those as they are.
-- That a stacked item gets the lowest place and is refused only if there's none, and how ties are settled.
+- That a stacked item gets the lowest place and is refused only if there's none, before or after the rim is moved, and how ties are settled.
 - That rounding doesn't settle ties: a change of units leaves the first few dozen items as they were, and a honeycomb stays regular if its rows fit to within nine tenths of the tolerance.
 - That the front is the stack's upper edge and goes around just once, and so that a contact both ways around closes it.
 - Which of its lower contacts are a stacked item's parents, and that it has one wherever it should.
 - Whether a starting ring fits, where its items go, that it has no other contacts, and that no larger Fibonacci pair fits than the one that suits. Code that found no ring at all would meet the claims.
 - That a started cylinder keeps its counts.
+- The formulas for a tip's height, for the finest tolerance, for a moved rim's rise and radius, and for a trimmed surface's height.
 - A head's positions.
 
-A stack's places, ties, parents and counts are compared with a slow model that keeps no front. That's done for the first 30 items and again after 300, on cylinders and cones, with equal and mixed sizes, and at tolerances from 1e-9 to nearly a tenth of the smallest radius. So are starting rings of up to 30 items, the 12 items after them, and the counts that suit. Shapes that are too awkward for the model, such as a flat disk that's filled from its center, are only searched for overlaps, wrong neighbors and lower places that were passed up. A head's neighbors, parents and counts are compared with plain geometry in the plane.
+A stack's places, ties, parents and counts are compared with a slow model that keeps no front. That's done for the first 30 items and again after 300, on cylinders and cones, with equal and mixed sizes, and at tolerances from 1e-9 to nearly a tenth of the smallest radius. So are starting rings of up to 30 items, the 12 items after them, the counts that suit, and stacks whose rim is moved or trimmed every three items. Shapes that are too awkward for the model, such as a flat disk that's filled from its center, are only searched for overlaps, wrong neighbors and lower places that were passed up. A head's neighbors, parents and counts are compared with plain geometry in the plane.
