@@ -159,33 +159,45 @@ A stack's counts are those of the steps up and down along its front, and a level
 Each item takes time in proportion to the length of the front. On one core, stacking 10,000 equal items on a cone took 0.6 s, and 100,000 took 25 s. A head of 100,000 took 2 s. Items of very different sizes are slower, since every pair of small ones beside a large one is tried. On a flat disk, 4,000 small items took 0.3 s alone, and 3 s beside one that was a thousand times as wide. A starting ring of 4,181 items took 0.3 s, and one of 46,368 took 35 s. Choosing counts took under a second, even for the smallest radius. Moving the rim takes the same time however many items there are.
 
 ## What's proved
+These hold for every call that finishes without a panic.
+
+**Adding and starting**
 - Adding an item leaves all the others exactly as they were, and one that's refused changes nothing. It can't use the clock or random numbers.
-- A start that succeeds places the items in the order given, with the radius given. The last has exactly the counts asked for, and the others have 0 and 0. One that's refused changes nothing, and gives the first failure that applies. What's proved below of neighbors, counts, parents and spirals holds for its items too.
-- Counts that suit are neighboring Fibonacci numbers with the smaller as left, and a start with them and the right number of items isn't refused.
-- Moving the rim, either way, leaves the items, their neighbors, the front, the tolerance, the bottom rim and the slope exactly as they were, and leaves no item hanging over by more than the tolerance. A move that's refused changes nothing.
-- A move to a height gives the first failure that applies, and succeeds if none does. The surface then has exactly that height, unless it's past the tip.
-- A trim is refused only if the stack is empty, and never makes the surface longer. If it shortens it, that's to the last item's edge, or to the highest edge where the last item's would cut too far into another.
+- A start that succeeds places the items in the order given, with the radius given. The last has exactly the counts asked for, and the others have 0 and 0.
+- A start that's refused changes nothing, and gives the first failure that applies.
+- Any counts that `suitable_counts` returns are neighboring Fibonacci numbers, with the smaller as left. A start with them and the right number of items isn't refused.
+
+**Moving the rim**
+- A move or a trim leaves the items, their neighbors, the front, the tolerance, the bottom rim and the slope exactly as they were. One that's refused changes nothing.
+- Neither leaves an item hanging over by more than the tolerance, measured up the surface.
+- A move to a height gives the first failure that applies, and succeeds if none does. The surface then has exactly that height, except at a tip, whose height can be off by rounding.
+- A trim is refused only if the stack is empty, and never makes the surface longer. It cuts off all that's above the last item's edge, or above the highest edge if that would cut too far into another item.
+
+**Neighbors, counts and spirals,** including those of a starting ring
 - Two items are each other's neighbors exactly when they touch. They're listed oldest first, and only once.
+- A stack's front is a loop of placed items, each touching the next, or one item that reaches all the way around. It may be broken by one stretch of bare rim, but once that's closed it stays closed.
+- An item that `add` has just placed is on the front, and touches nothing there but the items on either side of it.
 - A stack's counts are exactly those of the steps up and down along its front, or 0 while that has bare rim.
-- The front is a closed chain of placed items that starts at the newest, and each is a neighbor of the next, or a ring that touches itself. The only break is at most one stretch of bare rim, between two items that are on the rim, and once that's closed it stays closed. Of the items on the front, one that `add` has just placed touches only those that the chain joins it to.
-- A head's parents are the new item's closest contacts on each side, and its counts are the steps back to them. A count is 0 only if there's no contact on that side.
-- An item's parents are older items that it touches. In a stack they're lower too, and off to their own side by more than the tolerance.
+- An item's parents are older items that it touches. In a stack they're lower too.
+- In a head, an item's parents are its contacts with the least gap, or deepest overlap, on each side. Each count is how many items back that parent is, and is 0 only if there's no contact on that side. A contact along a straight spoke is on neither side.
 - Each traced spiral is a chain of contacts, from parent to child. Every such step is in just one spiral of its hand, and no spiral starts where another ends.
 - Every change of counts is in `transitions()`, in order, including a change from 0 and 0 by the first item, and each transition is a real change.
-- `zones()` has exactly the stretches whose counts aren't both 0 and hold for more items than they have spirals, in order.
+- `zones()` has exactly the stretches whose counts aren't both 0 and hold for more than `left + right` items, in order.
 - Each item's `center` is the surface's point for its `disk`.
 
-**Checked on every call:** a stacked disk doesn't overlap another, overlap itself or hang over a rim by more than the tolerance, and the first that's added to an empty stack is on the rim unless it's a ring. Each step of a starting ring is a contact, and the steps give the counts asked for. A disk that broke one of these would cause a panic before it was recorded.
+**Checked on every call:** a stacked disk doesn't overlap another, overlap itself or hang over a rim by more than the tolerance. The first that's added to an empty stack is on the bottom rim, unless it reaches all the way around. Each step of a starting ring is a contact, and the steps give the counts asked for. A disk that broke one of these would cause a panic before it was recorded.
 
 **Only tested:**
+- That every call finishes, and none panics.
 - The formulas for gaps, for whether two disks touch, for points in space and for which side a contact is on. The proofs and the checks take those as they are.
 - That a stacked item gets the lowest place and is refused only if there's none, before or after the rim is moved, and how ties are settled.
 - That rounding doesn't settle ties: a change of units leaves the first few dozen items as they were, and a honeycomb stays regular if its rows fit to within nine tenths of the tolerance.
 - That the front is the stack's upper edge and goes around just once, and so that a contact both ways around closes it.
-- Which of its lower contacts are a stacked item's parents, and that it has one wherever it should.
+- Which of its lower contacts are a stacked item's parents, that each is on the side that its spiral comes from, and that it has one wherever it should.
 - Whether a starting ring fits, where its items go, that it has no other contacts, and that no larger Fibonacci pair fits than the one that suits. Code that found no ring at all would meet the claims.
 - That a started cylinder keeps its counts.
-- The formulas for a tip's height, for the finest tolerance, for a moved rim's rise and radius, and for a trimmed surface's height.
+- The formulas for a tip's height and for the finest tolerance.
+- That `height` and `top_radius` match where the rim is after a move or a trim. The proofs measure up the surface, so they don't show that it's safe to cut at those figures.
 - A head's positions.
 
 A stack's places, ties, parents and counts are compared with a slow model that keeps no front. That's done for the first 30 items and again after 300, on cylinders and cones, with equal and mixed sizes, and at tolerances from 1e-9 to nearly a tenth of the smallest radius. So are starting rings of up to 30 items, the 12 items after them, the counts that suit, and stacks whose rim is moved or trimmed every three items. Shapes that are too awkward for the model, such as a flat disk that's filled from its center, are only searched for overlaps, wrong neighbors and lower places that were passed up. A head's neighbors, parents and counts are compared with plain geometry in the plane.
