@@ -1,8 +1,7 @@
 # Notes
 
 ## Open questions about the spec
-- **What if a new height would cut through items?** The ticket's four refusals don't cover that, but rule 2 doesn't let a disk hang over the rim, and a move can't change the items. Here the move is refused, for a fifth reason that comes after those four. A rim that cuts in by no more than the tolerance is accepted.
-- **Where does a trim stop if the last item isn't the highest?** The ticket says at the last item's upper edge, but a small item can sit below the edge of a larger, older one, which would then break rule 2. Here the rim comes down to the highest edge of any item instead, just where one would otherwise hang over by more than the tolerance. Refusing the trim would keep the rule too.
+None.
 
 ## Rules that must always hold
 1. Adding an item never moves one that's already placed, and an item that's refused changes nothing.
