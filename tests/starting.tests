@@ -7,8 +7,14 @@ const no_spirals = Counts { left: 0, right: 0 }
 pub fn band(height: F64 = 60.0) -> Surface { Surface.cylinder(10.0, height) }
 pub fn numbers(count: Size) -> List<Int> { List.filled_by(count, index => index) }
 
-pub fn started(surface: Surface, left: Size, right: Size, radius: F64) -> Stack<Int> {
-  var stack = Stack<Int>.new(surface)
+pub fn started(
+  surface: Surface,
+  left: Size,
+  right: Size,
+  radius: F64,
+  tolerance: F64? = none,
+) -> Stack<Int> {
+  var stack = Stack<Int>.new(surface, tolerance)
   stack.start(left, right, radius, numbers(left + right))
   stack
 }
@@ -50,6 +56,27 @@ test "a started band keeps its counts until it's full" {
   expect pattern.placed.size == 221 and pattern.transitions().size == 1
   expect pattern.zones() == [Zone { first: 20, last: 220, counts: Counts { left: 8, right: 13 } }]
   expect pattern.spirals(:left).size == 8 and pattern.spirals(:right).size == 13
+}
+
+// Item 55 could also perch on items 21 and 42, at a smaller angle and less than 0.01 higher.
+test "a band keeps its counts where a perch is tied with a notch" {
+  var stack = started(Surface.cylinder(19.0, 100.0), 21, 34, 2.0, 0.01)
+  fill(edit stack, 2.0)
+  pattern = stack.pattern
+  expect is_at(stack, 55, 352.1473, 8.40669)
+  expect pattern.placed[55].parents == Parents { left: 34, right: 21 }
+  expect pattern.placed.size == 825
+  expect pattern.zones() == [Zone { first: 54, last: 824, counts: Counts { left: 21, right: 34 } }]
+  expect pattern.spirals(:left).size == 21 and pattern.spirals(:right).size == 34
+}
+
+test "so does a band of smaller items" {
+  set_time_limit(120s)
+  var stack = started(Surface.cylinder(25.0, 100.0), 55, 89, 1.0, 0.01)
+  fill(edit stack, 1.0)
+  counts = Counts { left: 55, right: 89 }
+  expect is_at(stack, 144, 357.0474, 4.20066) and stack.pattern.placed.size == 4410
+  expect stack.pattern.zones() == [Zone { first: 143, last: 4409, counts }]
 }
 
 test "with no start, the band is still a honeycomb" {
