@@ -206,12 +206,26 @@ pub fn Shape.next_place(self, all: [Disk], radius: F64) -> Disk? {
   }
 
   tied = open.filter(place => place.rise <= lowest + @tolerance)
-  one_for_each_gap = tied.filter(place => {
-    same = tied.filter(other => @gap(other, place) + 2.0 * radius <= 2.0 * @tolerance)
+  held = tied.filter(place => @is_held(disks, place, floor))
+  best = if held.is_empty() { tied } else { held }
+  one_for_each_gap = best.filter(place => {
+    same = best.filter(other => @gap(other, place) + 2.0 * radius <= 2.0 * @tolerance)
     same.all(other => @supports(disks, place, floor) <= @supports(disks, other, floor))
   })
 
   try one_for_each_gap.min_by(place => @tie_order(place))
+}
+
+// Whether a place is on the floor, or touches disks on both sides.
+fn Shape.is_held(self, disks: [Disk], place: Disk, floor: F64) -> Bool {
+  var asides = List<F64>()
+  for disk in disks {
+    touching = sweeps(place, disk).filter(sweep => @gap_along(place, disk, sweep) <= @tolerance)
+    asides += touching.map(sweep => sweep * (@bottom + @slope() * place.rise))
+  }
+
+  place.rise <= floor + @tolerance
+    or (asides.any(aside => aside < -@tolerance) and asides.any(aside => aside > @tolerance))
 }
 
 // The two oldest things that a place is exactly against, with the newer first. The floor is -1.

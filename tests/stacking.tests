@@ -174,6 +174,28 @@ test "a start, and the items after it, agree with the model and do no harm" (
   }
 }
 
+// Equal items on a started band have many places at nearly the same rise, and a coarse tolerance
+// ties them. Wherever the item goes, a disk on each side has to keep it from rolling off.
+test "on a started band, no item is left where it could roll lower" (left: Count, seed: u32) {
+  set_time_limit(120s)
+  var rng = random.new(seed)
+  least = Int(left).ceil_div(2)
+  right = least + rng.below(2 * Int(left) - least + 1)
+  (l, r) = (F64(left), F64(right))
+  for _ in 0..10 {
+    radius = (l * l + r * r + (2.0 * rng.float() - 1.0) * l * r).sqrt() / pi
+    shape = Shape { bottom: radius, top: radius, height: 60.0, tolerance: 0.1 * rng.float() + 1e-9 }
+    stack = compare_start(shape, left, right, 1.0, [1.0; 4]) else continue
+    disks = disks_of(stack)
+    for index in left + right..disks.size {
+      sides = stack.pattern.neighbors[index]
+        .filter(other => other < index)
+        .map(other => (disks[other].angle - disks[index].angle).sin())
+      expect sides.any(side => side < 1e-9) and sides.any(side => side > -1e-9)
+    }
+  }
+}
+
 test "the counts that suit are the largest Fibonacci pair that the model can start" (
   size: Count,
   seed: u32,
