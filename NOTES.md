@@ -17,6 +17,7 @@ None.
 11. Every rule on overlaps, rims, neighbors and never moving an item holds for a starting ring too.
 12. Moving the top rim changes nothing about the items already placed, and a move that's refused changes nothing at all.
 13. After a move, an item is refused for lack of room only if the new surface has none.
+14. A stacked item never takes a place from which it could roll lower, if a place where it's held is tied with that one.
 
 ## Other rules
 - A hole that touching disks have closed off isn't available, even to an item that would fit in it, and nor is the space under a starting ring. A pocket that's still open is available, however narrow the opening, since a bud grows in place and doesn't fall there.
@@ -29,7 +30,7 @@ None.
 - A disk that touches another both ways around, or touches itself, makes a ring. It's listed once as that other's neighbor, and never as its own.
 - Lengths that a caller gives must be from 1e-50 to 1e50, so that their products can't overflow. A new surface's measures and a head's tolerance may also be 0. A top radius or a trimmed height that follows from a move has no such limit.
 - A stack's tolerance must be at least 1e-13 of the surface's length or widest circumference, whichever is more. The default is raised to that if it has to be.
-- Tied places that are within twice the tolerance of each other are the same gap. There an item rests exactly against the oldest pair that it can, and the rim is older than any item.
+- Tied places that are within twice the tolerance of each other are the same gap. There an item rests exactly against the oldest pair that it can, and the rim is older than any item. If any tied place holds it, only those that do are considered.
 - An item doesn't rest on two disks, or on one and the rim, if it fits between them to within the tolerance.
 - In a tie, a place that's within the tolerance of a full turn comes before angle 0.
 - A stacked item's parents are the outermost that it touches on each side, of those that are both lower and off to that side by more than the tolerance.

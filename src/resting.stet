@@ -15,8 +15,10 @@ type Reach { left: F64, right: F64, leftmost_from_here: F64, rightmost_up_to_her
 // A disk of the front, and the positions of those that a disk touching it might meet.
 type Anchor { position: Int, disk: Disk, first: Int, last: Int, back: Offset, forward: Offset }
 
-// A free place, and the numbers of the two items that it rests against, with the newer first.
-type Place { disk: Disk, supports: (Int, Int) }
+// A free place, and the numbers of the two items that it rests against, with the newer first. It's
+// held if it touches the floor, or a disk on each side. From any other place, a disk could roll
+// lower.
+type Place { disk: Disk, supports: (Int, Int), is_held: Bool }
 
 // As a support, the floor is older than any item.
 const the_floor = -1
@@ -28,6 +30,7 @@ type Search {
   tolerance: F64,
   // The overlap that a place may have. It's short of the tolerance, to leave room for rounding.
   slack: F64,
+  floor: F64,
   places: List<Place> = [],
   lowest: F64 = F64.infinity(),
 }
@@ -42,28 +45,32 @@ internal fn resting_place(front: Front, radius: F64) -> Disk? {
   if not surface.has_room_for(radius, slack) { return none }
 
   floor = surface.floor_for(radius, slack)
-  var search = Search { surface, front, radius, tolerance, slack }
-  search.try_empty_floor(floor)
+  var search = Search { surface, front, radius, tolerance, slack, floor }
+  search.try_empty_floor()
   reaches = search.reaches()
   for position in 0..front.size() {
     anchor = search.anchor_at(position, reaches)
-    search.try_floor(anchor, floor)
+    search.try_floor(anchor)
     for other in position + 1..=min(anchor.last, position + front.size()) {
       search.try_pair(anchor, other)
     }
   }
 
-  settle_tie(surface, search.places, tolerance)
+  lowest = try search.places.min_by(place => place.disk.rise)
+  tied = search.places.filter(place => place.disk.rise <= lowest.disk.rise + tolerance)
+  settle_tie(surface, tied, tolerance).disk
 }
 
-// Places within the tolerance of the lowest are tied, and the smallest angle wins.
-fn settle_tie(surface: Surface, places: [Place], tolerance: F64) -> Disk? {
-  lowest = try places.min_by(place => place.disk.rise)
-  tied = places.filter(place => place.disk.rise <= lowest.disk.rise + tolerance)
-  in_order = tied.sorted_by(place => tie_angle(surface, place.disk, tolerance))
-  chosen = in_order.first_where(place => not gives_way(surface, place, tied, tolerance))
+// Places that are held come first, and then the smallest angle wins.
+fn settle_tie(surface: Surface, tied: [Place], tolerance: F64) -> Place {
+  claim any place in tied { identical(place, result) }
+  claim result.is_held or every place in tied { not place.is_held }
+
+  is_any_held = tied.any(place => place.is_held)
+  best = tied.filter(place => place.is_held == is_any_held)
+  in_order = best.sorted_by(place => tie_angle(surface, place.disk, tolerance))
+  in_order.first_where(place => not gives_way(surface, place, best, tolerance))
     else panic("the place with the oldest supports gives way to none")
-  chosen.disk
 }
 
 // A disk that touches three or four others has a slightly different place for each pair of them.
@@ -145,21 +152,21 @@ fn Search.anchor_at(self, position: Size, reaches: [Reach]) -> Anchor {
 
 // Tries angle 0 if the whole floor is free. If that's partway up a cone, the disk may still rest
 // lower on the front, where it overlaps itself by less than the tolerance.
-fn Search.try_empty_floor(edit self, floor: F64) {
+fn Search.try_empty_floor(edit self) {
   for position in 0..@front.size() {
     disk = @front.disk_at(position)
-    if floor - disk.rise < disk.radius + @radius - @slack { return }
+    if @floor - disk.rise < disk.radius + @radius - @slack { return }
   }
 
-  place = Disk { angle: 0.0, rise: floor, radius: @radius }
-  if @surface.holds(place, @slack) { @keep(place, the_floor, the_floor) }
+  place = Disk { angle: 0.0, rise: @floor, radius: @radius }
+  if @surface.holds(place, @slack) { @keep(place, the_floor, the_floor, is_held: true) }
 }
 
 // Tries the floor on both sides of the anchor.
-fn Search.try_floor(edit self, anchor: Anchor, floor: F64) {
-  sweep = @surface.sweep_to(anchor.disk, floor, anchor.disk.radius + @radius, @slack) else return
+fn Search.try_floor(edit self, anchor: Anchor) {
+  sweep = @surface.sweep_to(anchor.disk, @floor, anchor.disk.radius + @radius, @slack) else return
   for angle in [anchor.disk.angle + sweep, anchor.disk.angle - sweep] {
-    place = Disk { angle, rise: floor, radius: @radius }
+    place = Disk { angle, rise: @floor, radius: @radius }
     if anchor.faces(@surface.heading(anchor.disk, place)) {
       @keep_if_free(anchor, the_floor, place)
     }
@@ -224,21 +231,28 @@ fn Search.keep_if_free(edit self, anchor: Anchor, other_support: Int, place: Dis
   if not @surface.holds(place, @slack) { return }
 
   // The disks beside the anchor are the likeliest to be in the way, so this works outward.
+  var touches_left = false, touches_right = false
   for away in 0..=max(anchor.last - anchor.position, anchor.position - anchor.first) {
-    if @overlaps(place, anchor.position + away) { return }
-    if @overlaps(place, anchor.position - away) { return }
+    for position in [anchor.position + away, anchor.position - away] {
+      disk = @front.disk_at(position)
+      gap = @surface.gap_across(disk, place, place.angle - disk.angle)
+      if gap < -@slack { return }
+      if gap <= @tolerance {
+        // As with parents, a contact that's straight below or above is on neither side.
+        aside = (disk.angle - place.angle) * @surface.radius_at(place.rise)
+        if aside < -@tolerance { touches_left = true }
+        if aside > @tolerance { touches_right = true }
+      }
+    }
   }
 
-  @keep(place, @front.item_at(anchor.position), other_support)
+  is_held = place.rise <= @floor + @tolerance or (touches_left and touches_right)
+  @keep(place, @front.item_at(anchor.position), other_support, is_held)
 }
 
-fn Search.keep(edit self, place: Disk, support: Int, other_support: Int) {
+fn Search.keep(edit self, place: Disk, support: Int, other_support: Int, is_held: Bool) {
   disk = Disk { angle: place.angle.floor_mod(tau), rise: place.rise, radius: @radius }
-  @places.push(Place { disk, supports: (max(support, other_support), min(support, other_support)) })
+  supports = (max(support, other_support), min(support, other_support))
+  @places.push(Place { disk, supports, is_held })
   @lowest = min(@lowest, place.rise)
-}
-
-fn Search.overlaps(self, place: Disk, position: Int) -> Bool {
-  disk = @front.disk_at(position)
-  @surface.gap_across(disk, place, place.angle - disk.angle) < -@slack
 }
