@@ -57,6 +57,34 @@ test "a head at the golden angle has Fibonacci counts, and its mirror image swap
   expect head(300, pressed, -golden_angle).counts() == Counts { left: 55, right: 34 }
 }
 
+// Each transition's item, and the left and right counts after it.
+fn changes(pattern: Pattern<Int>) -> List<(Int, Int, Int)> {
+  pattern.transitions().map(change => (change.index, change.after.left, change.after.right))
+}
+
+test "the classic sunflower keeps both hands while a few seeds lack a contact" {
+  pattern = head(100, pressed)
+  expect changes(pattern) == [
+    (1, 0, 1),
+    (2, 2, 1),
+    (3, 2, 3),
+    (5, 5, 3),
+    (9, 5, 8),
+    (18, 13, 8),
+    (39, 13, 21),
+    (91, 34, 21),
+  ]
+  expect pattern.placed[37].parents.right is none and pattern.placed[38].parents.right is none
+  expect head(each(38, 39), pressed).counts() == Counts { left: 13, right: 8 }
+  expect changes(head(100, apart)).is_empty()
+}
+
+test "a head at 137.5 degrees loses a hand once each of its spirals has missed a contact" {
+  pattern = head(700, pressed, 137.5.to_radians())
+  expect pattern.placed[..648].find_last_where(placed => placed.parents.left is not none) == 524
+  expect changes(pattern).last_items(3) == [(226, 34, 55), (559, 0, 55), (648, 89, 55)]
+}
+
 test "a head at the Lucas angle has Lucas counts" {
   counts = head(300, pressed, tau / (3.0 + (5.0.sqrt() - 1.0) / 2.0)).counts()
   expect [counts.left, counts.right].sorted() == [29, 47]
