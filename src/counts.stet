@@ -6,6 +6,13 @@ pub type Hand = left | right
 
 pub data Counts { left: Size, right: Size }
 
+internal spec fn Counts.on(self, hand: Hand) -> Size {
+  match hand {
+    :left => @left
+    :right => @right
+  }
+}
+
 // The numbers of the items that come just before one on its left spiral and its right spiral. It
 // touches them both.
 pub data Parents { left: Size?, right: Size? }

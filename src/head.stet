@@ -57,20 +57,38 @@ pub fn Head.add(edit self, take item: Item, radius: F64) -> Size fails HeadError
     result == old @pattern.placed.size and @pattern.extends(old @pattern, old item, radius)
   }
 
-  // A count is always the step back to an item that this one touches.
+  // Each count is that of the latest item with a parent on its side, until more than that many
+  // items have come after it.
   claim if succeeds {
-    every count in [@pattern.counts().left, @pattern.counts().right] {
-      count == 0 or (count <= result and @pattern.neighbors[result].has(result - count))
+    every hand: Hand {
+      count = @pattern.placed[result].counts.on(hand)
+      every linked in 0..=result {
+        if @is_last_linked(linked, hand)
+            and @pattern.placed[linked].parents.on(hand) is some(parent) {
+          count == if result - linked <= linked - parent { linked - parent } else { 0 }
+        }
+      }
     }
   }
 
-  // Its parents are its closest contacts on each side, and each count is the step back to one.
+  // A count is never made up or stale. It's the step between two items that touch, and the newer
+  // of them is no more than that many back.
+  claim if succeeds {
+    every hand: Hand {
+      count = @pattern.placed[result].counts.on(hand)
+      count == 0 or any linked in count..=result {
+        result - linked <= count
+          and @pattern.placed[linked].parents.on(hand) == linked - count
+          and @pattern.neighbors[linked].has(linked - count)
+      }
+    }
+  }
+
+  // Its parents are its closest contacts on each side.
   claim if succeeds {
     (parents, disk) = (@pattern.placed[result].parents, @pattern.placed[result].disk)
     (old self).is_closest(parents.left, :left, result, disk, @pattern.neighbors[result])
       and (old self).is_closest(parents.right, :right, result, disk, @pattern.neighbors[result])
-      and @pattern.counts().left == result - (parents.left else result)
-      and @pattern.counts().right == result - (parents.right else result)
   }
 
   if not is_length(radius) { fail :bad_radius }
@@ -100,6 +118,11 @@ fn Head.nearest(self, disk: Disk, touched: [Size], hand: Hand) -> Size? {
   })
 
   try on_side.min_by(older => @pattern.surface.gap(@pattern.placed[older].disk, disk))
+}
+
+// Whether no item after this one has a parent on one hand.
+spec fn Head.is_last_linked(self, item: Int, hand: Hand) -> Bool {
+  every later, placed in @pattern.placed { later <= item or placed.parents.on(hand) is none }
 }
 
 // Whether `parent` has the least gap of an item's contacts on one hand, or is none for lack of any.

@@ -63,14 +63,22 @@ fn Head.closest_in_plane(self, index: Size, side: F64) -> Size? {
   closest
 }
 
+// One side's count, and how many items in a row have had no contact there.
+type Tally { count: Int = 0, missed: Int = 0 }
+
+fn Tally.after(self, index: Size, closest: Size?) -> Tally {
+  if closest is some(older) { return Tally { count: index - older } }
+  if @missed < @count { Tally { count: @count, missed: @missed + 1 } } else { Tally {} }
+}
+
 fn check_closest_contacts(sizes: [u8], angle: F64, tolerance: F64) {
-  var head = Head<u8>.new(pressed, angle, tolerance)
+  var head = Head<u8>.new(pressed, angle, tolerance), on_left = Tally {}, on_right = Tally {}
   for size in sizes {
     index = head.add(size, F64(size) + 1.0)
     (left, right) = (head.closest_in_plane(index, -1.0), head.closest_in_plane(index, 1.0))
     expect head.pattern.placed[index].parents == Parents { left, right }
-    expect head.pattern.counts().left == index - (left else index)
-    expect head.pattern.counts().right == index - (right else index)
+    (on_left, on_right) = (on_left.after(index, left), on_right.after(index, right))
+    expect head.pattern.counts() == Counts { left: on_left.count, right: on_right.count }
   }
 }
 
@@ -87,6 +95,11 @@ test "they still do in a large head of mixed sizes" {
   var rng = random.new(1)
   sizes = List.filled_by(300, _ => u8(rng.below(30)))
   check_closest_contacts(sizes, angles[each(0..angles.size)], each(0.0, 7.3))
+}
+
+test "once a pressed sunflower has three seeds, it always has spirals of both hands" {
+  seeds = equal_seeds(2000, pressed, each(golden_angle, -golden_angle)).pattern.placed
+  expect seeds[2..].all(seed => seed.counts.left > 0 and seed.counts.right > 0)
 }
 
 test "a spoke that's only slightly bent is a spiral" {
