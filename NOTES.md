@@ -18,6 +18,7 @@ None.
 12. Moving the top rim changes nothing about the items already placed, and a move that's refused changes nothing at all.
 13. After a move, an item is refused for lack of room only if the new surface has none.
 14. A stacked item never takes a place from which it could roll lower, if a place where it's held is tied with that one.
+15. A head's count is 0, or comes from a real contact of an item no more than that many before the newest.
 
 ## Other rules
 - A hole that touching disks have closed off isn't available, even to an item that would fit in it, and nor is the space under a starting ring. A pocket that's still open is available, however narrow the opening, since a bud grows in place and doesn't fall there.

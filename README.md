@@ -143,6 +143,8 @@ A move that fails changes nothing. `move_rim` gives the first of these that appl
 
 Here disks may overlap, and those that do are neighbors. At a spacing of `pressed`, equal disks press into each other as seeds do, and their spirals are counted. At `apart` they don't touch, so they have no neighbors and no spirals, unless you give a tolerance that spans their gaps. Neither is promised for mixed sizes or other angles.
 
+**137.5 degrees isn't the golden angle,** which is about 137.5078. It loses contacts in heads of over 500 items, and its counts then fall to 0. So use `golden_angle`, and not the rounded figure.
+
 ## What you get
 `stack.pattern` and `head.pattern` are both a `Pattern`. Items are numbered from 0, in the order that they were placed.
 
@@ -155,7 +157,7 @@ Here disks may overlap, and those that do are neighbors. At a spacing of `presse
 | `zones()` | The families that emerged: the stretches whose counts held for more than about a row. |
 | `spirals(:left)`, `spirals(:right)` | The spirals themselves, each as a chain of touching items. |
 
-A stack's counts are those of the steps up and down along its front, and a level step counts as both. They're 0 until the contacts go all the way around. A head's come from the newest item's closest contact on each side: if that's with the item 34 before it, there are 34 spirals of that hand. With mixed sizes the counts can flicker from item to item, and `zones()` leaves that out.
+A stack's counts are those of the steps up and down along its front, and a level step counts as both. They're 0 until the contacts go all the way around. A head's come from the newest item's closest contact on each side: if that's with the item 34 before it, there are 34 spirals of that hand. If it has no contact on one side, that side keeps its count for up to that many such items in a row, and is then 0 until an item has a contact there. With mixed sizes the counts can flicker from item to item, and `zones()` leaves that out.
 
 Each item takes time in proportion to the length of the front. On one core, stacking 10,000 equal items on a cone took 0.6 s, and 100,000 took 25 s. A head of 100,000 took 2 s. Items of very different sizes are slower, since every pair of small ones beside a large one is tried. On a flat disk, 4,000 small items took 0.3 s alone, and 3 s beside one that was a thousand times as wide. A starting ring of 4,181 items took 0.3 s, and one of 46,368 took 35 s. Choosing counts took under a second, even for the smallest radius. Moving the rim takes the same time however many items there are.
 
@@ -180,7 +182,8 @@ These hold for every call that finishes without a panic.
 - An item that `add` has just placed is on the front, and touches nothing there but the items on either side of it.
 - A stack's counts are exactly those of the steps up and down along its front, or 0 while that has bare rim.
 - An item's parents are older items that it touches. In a stack they're lower too.
-- In a head, an item's parents are its contacts with the least gap, or deepest overlap, on each side. Each count is how many items back that parent is, and is 0 only if there's no contact on that side. A contact along a straight spoke is on neither side.
+- In a head, an item's parents are its contacts with the least gap, or deepest overlap, on each side. A contact along a straight spoke is on neither side.
+- Each of a head's counts comes from the latest item that has a parent on that side, and is how many items back that parent is. It's 0 just if there's no such item, or more than that many have come after it.
 - Each traced spiral is a chain of contacts, from parent to child. Every such step is in just one spiral of its hand, and no spiral starts where another ends.
 - Every change of counts is in `transitions()`, in order, including a change from 0 and 0 by the first item, and each transition is a real change.
 - `zones()` has exactly the stretches whose counts aren't both 0 and hold for more than `left + right` items, in order.

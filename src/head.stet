@@ -3,7 +3,7 @@
 
 import math { pi, tau }
 import ./counts { Counts, Hand, Parents }
-import ./pattern { Pattern }
+import ./pattern { Pattern, Placed }
 import ./surface { Disk, Surface, is_length, shorter_way }
 
 // About 137.5 degrees.
@@ -24,6 +24,30 @@ pub type Head<Item: Owned> {
   angle: F64,
   // The sum of the squares of the radii so far.
   area: F64 = 0.0,
+  last_left: Link = Link {},
+  last_right: Link = Link {},
+}
+  claim @last_left.is_last_in(@pattern.placed, :left)
+  claim @last_right.is_last_in(@pattern.placed, :right)
+
+// The latest item that has a parent on one hand, and how many items back that parent is. Until
+// there is one, the step is 0.
+type Link { item: Size = 0, step: Size = 0 }
+
+spec fn Link.is_last_in<Item: Owned>(self, placed: [Placed<Item>], hand: Hand) -> Bool {
+  if @step == 0 {
+    return every each in placed { each.parents.on(hand) is none }
+  }
+
+  @item < placed.size
+    and placed[@item].parents.on(hand) == @item - @step
+    and every later in @item + 1..placed.size { placed[later].parents.on(hand) is none }
+}
+
+// If an item follows the one 13 before it along a spiral, the 12 between are on 12 others. So the
+// count stands until each of the 13 has had its turn to make a contact.
+fn Link.count_at(self, index: Size) -> Size {
+  if index - @item <= @step { @step } else { 0 }
 }
 
 pub type HeadError = bad_spacing | bad_angle | bad_tolerance | bad_radius
@@ -101,7 +125,9 @@ pub fn Head.add(edit self, take item: Item, radius: F64) -> Size fails HeadError
   touched = @pattern.touched_by(disk)
 
   parents = Parents { left: @nearest(disk, touched, :left), right: @nearest(disk, touched, :right) }
-  counts = Counts { left: count_from(parents.left, index), right: count_from(parents.right, index) }
+  if parents.left is some(older) { @last_left = Link { item: index, step: index - older } }
+  if parents.right is some(older) { @last_right = Link { item: index, step: index - older } }
+  counts = Counts { left: @last_left.count_at(index), right: @last_right.count_at(index) }
   @pattern.add(item, disk, touched, parents, counts)
   @area += radius * radius
   index
@@ -155,9 +181,4 @@ spec fn winds(hand: Hand, steps: Int, angle: F64) -> Bool {
     :left => straight < -sweep < pi - straight
     :right => straight < sweep < pi - straight
   }
-}
-
-// If an item follows the one 13 before it along a spiral, the 12 between are on 12 others.
-fn count_from(parent: Size?, index: Size) -> Size {
-  if parent is some(older) { index - older } else { 0 }
 }
