@@ -55,6 +55,27 @@ test "a narrowing cone can be raised as far as its tip" {
   expect stack.pattern.surface.height == 120.0 and stack.pattern.surface.top_radius == 0.0
 }
 
+// The height of the tip that a stack gives when it refuses a height.
+fn refused_at(take stack: Stack<Int>, height: F64) -> F64? {
+  var moved = stack
+  moved.move_rim(height) catch :past_tip(tip) { return tip }
+  none
+}
+
+test "a pointed cone returns to its own height" {
+  var stack = Stack<Int>.new(Surface.cone(1.0, 0.0, 12.0))
+  if each(false, true) {
+    _ = stack.add(0, 0.3)
+    stack.trim()
+  } else {
+    stack.move_rim(6.0)
+  }
+
+  stack.move_rim(12.0)
+  expect stack.pattern.surface.height == 12.0 and stack.pattern.surface.top_radius == 0.0
+  expect refused_at(stack, 13.0) == 12.0
+}
+
 // Dividing gives the same floats as writing out the decimals would.
 test "a height from a tip to one tolerance past it means the tip, however they round" {
   (bottom, tenths) = (F64(each(2..=12)), F64(each(1..=30)))
