@@ -272,7 +272,7 @@ pub fn Stack.move_rim(edit self, height: F64) fails RimError uses nothing {
   } else if before.surface.height == 0.0 {
     fails :flat
   } else if not is_at_least(before.surface.tip_height() + before.tolerance, height) {
-    fails :past_tip(_)
+    fails :past_tip(tip) and identical(tip, before.surface.tip_height())
   } else if not is_at_least(
     before.tolerance,
     finest_tolerance(before.surface.with_height(height)),
@@ -285,6 +285,9 @@ pub fn Stack.move_rim(edit self, height: F64) fails RimError uses nothing {
   }
 
   claim if succeeds and height <= before.surface.tip_height() { @pattern.surface.height == height }
+  claim if succeeds and height > before.surface.tip_height() and height != before.surface.height {
+    @pattern.surface.height == before.surface.tip_height()
+  }
 
   (surface, tolerance) = (@pattern.surface, @pattern.tolerance)
   if not is_length(height) { fail :bad_height }

@@ -63,6 +63,8 @@ pub fn Surface.cylinder(radius: F64, height: F64) -> Surface fails BadSurface {
 // A cone that may narrow or widen on its way up. A radius of 0 is a tip, and a height of 0 makes a
 // flat ring.
 pub fn Surface.cone(bottom_radius: F64, top_radius: F64, height: F64) -> Surface fails BadSurface {
+  claim if succeeds and top_radius == 0.0 { result.tip_height() == height }
+
   measures = [bottom_radius, top_radius, height]
   if not measures.all(measure => measure == 0.0 or is_length(measure)) { fail BadSurface {} }
 
@@ -119,11 +121,12 @@ internal fn Surface.tip_height(self) -> F64 {
   if @flare < 0.0 { @bottom_radius * (@steepness / -@flare) } else { F64.infinity() }
 }
 
-// Whether two surfaces have the same bottom rim and slope, wherever their top rims are.
+// Whether two surfaces have the same bottom rim, slope and tip, wherever their top rims are.
 pub spec fn Surface.is_shaped_like(self, other: Surface) -> Bool {
   identical(@bottom_radius, other.bottom_radius)
     and identical(@flare, other.flare)
     and identical(@steepness, other.steepness)
+    and identical(@tip_height(), other.tip_height())
 }
 
 // The distance from the axis to the surface.

@@ -271,3 +271,30 @@ test "any moves at all leave every item on the surface, and never cause a panic"
     }
   }
 }
+
+test "a cone that's made with a tip keeps exactly that height for it, after any moves" (
+  bottom: u8,
+  tenths: u8,
+  steps: List<Step>,
+) {
+  height = (F64(tenths) + 1.0) / 10.0
+  var stack = Stack<Int>.new(Surface.cone(F64(bottom) + 1.0, 0.0, height))
+  for step in steps {
+    take_step(edit stack, step) catch _ {}
+    expect refused_at(stack, 2.0 * height) == height
+
+    for past in [0.0, stack.pattern.tolerance / 2.0] {
+      var raised = copy stack
+      raised.move_rim(height + past)
+      expect raised.pattern.surface.height == height and raised.pattern.surface.top_radius == 0.0
+    }
+  }
+}
+
+test "so does one that's trimmed to an item which reaches its tip but for rounding" {
+  (bottom, height) = (F64(each(10..=20)), F64(each(1..=10)))
+  cone = Surface.cone(bottom, 0.0, height)
+  var stack = stacked(cone, [cone.length / 2.0 * (1.0 - F64.epsilon())])
+  stack.trim()
+  expect stack.pattern.surface.height == height and stack.pattern.surface.top_radius == 0.0
+}
