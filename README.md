@@ -131,6 +131,7 @@ A move that fails changes nothing. `move_rim` gives the first of these that appl
 | `:cuts_items` | An item would hang over the new rim by more than the tolerance. |
 
 - **The items, the bottom rim and the slope stay,** so a cone's top radius follows its height. Adding, starting and choosing counts then go by the new rim.
+- **A cone that's made with a tip keeps exactly that height for it,** after any moves and trims. Any other narrowing cone's tip is worked out from its slope, and may be off by rounding.
 - **The tolerance stays the same number,** even if it was the default. A cylinder's default allows a height of 10,000 times its radius, so give a coarser one if you'll raise it further.
 - **A trim doesn't cut into any item by more than the tolerance.** With mixed sizes, an older item can reach further than that above the last. The rim then stops at the highest edge of any item.
 - **Trimming a flat surface can't be undone,** since its rim can't be moved to a height.
@@ -171,9 +172,10 @@ These hold for every call that finishes without a panic.
 - Any counts that `suitable_counts` returns are neighboring Fibonacci numbers, with the smaller as left. A start with them and the right number of items isn't refused.
 
 **Moving the rim**
-- A move or a trim leaves the items, their neighbors, the front, the tolerance, the bottom rim and the slope exactly as they were. One that's refused changes nothing.
+- A move or a trim leaves the items, their neighbors, the front, the tolerance, the bottom rim, the slope and the tip's height exactly as they were. One that's refused changes nothing.
 - Neither leaves an item hanging over by more than the tolerance, measured up the surface.
-- A move to a height gives the first failure that applies, and succeeds if none does. The surface then has exactly that height, except at a tip, whose height can be off by rounding.
+- A move to a height gives the first failure that applies, and succeeds if none does. The surface then has exactly that height, or the tip's if it was past that.
+- A cone that's made with a tip has exactly the height given for it, and that's what `:past_tip` holds.
 - A trim is refused only if the stack is empty, and never makes the surface longer. It cuts off all that's above the last item's edge, or above the highest edge if that would cut too far into another item.
 
 **Neighbors, counts and spirals,** including those of a starting ring
@@ -200,7 +202,7 @@ These hold for every call that finishes without a panic.
 - Which of its lower contacts are a stacked item's parents, that each is on the side that its spiral comes from, and that it has one wherever it should.
 - Whether a starting ring fits, where its items go, that it has no other contacts, and that no larger Fibonacci pair fits than the one that suits. Code that found no ring at all would meet the claims.
 - That a started cylinder keeps its counts.
-- The formulas for a tip's height and for the finest tolerance.
+- The formulas for the finest tolerance, and for the tip's height of a cone that wasn't made with one.
 - That `height` and `top_radius` match where the rim is after a move or a trim. The proofs measure up the surface, so they don't show that it's safe to cut at those figures.
 - A head's positions.
 

@@ -271,8 +271,8 @@ pub fn Stack.move_rim(edit self, height: F64) fails RimError uses nothing {
     fails :bad_height
   } else if before.surface.height == 0.0 {
     fails :flat
-  } else if not is_at_least(before.surface.tip_height() + before.tolerance, height) {
-    fails :past_tip(tip) and identical(tip, before.surface.tip_height())
+  } else if not is_at_least(before.surface.tip_height + before.tolerance, height) {
+    fails :past_tip(tip) and identical(tip, before.surface.tip_height)
   } else if not is_at_least(
     before.tolerance,
     finest_tolerance(before.surface.with_height(height)),
@@ -284,16 +284,16 @@ pub fn Stack.move_rim(edit self, height: F64) fails RimError uses nothing {
     succeeds and identical(@pattern.surface, before.surface.with_height(height))
   }
 
-  claim if succeeds and height <= before.surface.tip_height() { @pattern.surface.height == height }
-  claim if succeeds and height > before.surface.tip_height() and height != before.surface.height {
-    @pattern.surface.height == before.surface.tip_height()
+  claim if succeeds and height <= before.surface.tip_height { @pattern.surface.height == height }
+  claim if succeeds and height > before.surface.tip_height and height != before.surface.height {
+    @pattern.surface.height == before.surface.tip_height
   }
 
   (surface, tolerance) = (@pattern.surface, @pattern.tolerance)
   if not is_length(height) { fail :bad_height }
   if surface.is_flat() { fail :flat }
 
-  tip = surface.tip_height()
+  tip = surface.tip_height
   if not is_at_least(tip + tolerance, height) { fail :past_tip(tip) }
 
   moved = surface.with_height(height)

@@ -33,6 +33,9 @@ pub type Surface {
   // How much the radius grows, and how much z does, for each unit of rise.
   flare: F64,
   steepness: F64,
+  // The height at which a narrowing cone's sides meet, or would. It's infinite for any other
+  // surface.
+  internal readonly tip_height: F64,
   // The rise of the top rim.
   pub readonly length: F64,
   // The top rim's z and its radius. They're kept so that they read back exactly as they were given.
@@ -63,7 +66,7 @@ pub fn Surface.cylinder(radius: F64, height: F64) -> Surface fails BadSurface {
 // A cone that may narrow or widen on its way up. A radius of 0 is a tip, and a height of 0 makes a
 // flat ring.
 pub fn Surface.cone(bottom_radius: F64, top_radius: F64, height: F64) -> Surface fails BadSurface {
-  claim if succeeds and top_radius == 0.0 { result.tip_height() == height }
+  claim if succeeds and top_radius == 0.0 { result.tip_height == height }
 
   measures = [bottom_radius, top_radius, height]
   if not measures.all(measure => measure == 0.0 or is_length(measure)) { fail BadSurface {} }
@@ -71,14 +74,17 @@ pub fn Surface.cone(bottom_radius: F64, top_radius: F64, height: F64) -> Surface
   growth = top_radius - bottom_radius
   length = growth.hypot(height)
   if length == 0.0 or max(bottom_radius, top_radius) == 0.0 { fail BadSurface {} }
-  Surface {
-    bottom_radius,
-    flare: growth / length,
-    steepness: height / length,
-    length,
-    height,
-    top_radius,
+
+  (flare, steepness) = (growth / length, height / length)
+  tip_height = if top_radius == 0.0 {
+    height
+  } else if flare < 0.0 {
+    bottom_radius * (steepness / -flare)
+  } else {
+    F64.infinity()
   }
+
+  Surface { bottom_radius, flare, steepness, tip_height, length, height, top_radius }
 }
 
 // A flat disk with no edge.
@@ -88,6 +94,7 @@ internal fn Surface.plane() -> Surface {
     bottom_radius: 0.0,
     flare: 1.0,
     steepness: 0.0,
+    tip_height: length,
     length,
     height: 0.0,
     top_radius: length,
@@ -101,32 +108,31 @@ internal fn Surface.with_height(self, height: F64) -> Surface {
   // Working the length out again could change its last digit.
   if height == @height { return self }
 
-  reached = min(height, @tip_height())
+  reached = min(height, @tip_height)
   @with_top_rim(reached / @steepness, reached)
 }
 
 // The same surface without what's above some rise, which may be nothing.
 internal fn Surface.cut_at(self, rise: F64) -> Surface {
-  if rise < @length { @with_top_rim(rise, rise * @steepness) } else { self }
+  if not (rise < @length) { return self }
+
+  // A cut that's only short of a tip by rounding leaves the tip where it was.
+  @with_top_rim(rise, if @is_tip_at(rise) { @height } else { rise * @steepness })
 }
 
 fn Surface.with_top_rim(self, length: F64, height: F64) -> Surface {
-  is_at_tip = is_at_least(-@flare * length, @bottom_radius)
-  top_radius = if is_at_tip { 0.0 } else { @radius_at(length) }
+  top_radius = if @is_tip_at(length) { 0.0 } else { @radius_at(length) }
   Surface { ..self, length, height, top_radius }
 }
 
-// The height at which a narrowing cone's sides would meet. It's infinite for any other surface.
-internal fn Surface.tip_height(self) -> F64 {
-  if @flare < 0.0 { @bottom_radius * (@steepness / -@flare) } else { F64.infinity() }
-}
+fn Surface.is_tip_at(self, rise: F64) -> Bool { is_at_least(-@flare * rise, @bottom_radius) }
 
 // Whether two surfaces have the same bottom rim, slope and tip, wherever their top rims are.
 pub spec fn Surface.is_shaped_like(self, other: Surface) -> Bool {
   identical(@bottom_radius, other.bottom_radius)
     and identical(@flare, other.flare)
     and identical(@steepness, other.steepness)
-    and identical(@tip_height(), other.tip_height())
+    and identical(@tip_height, other.tip_height)
 }
 
 // The distance from the axis to the surface.
