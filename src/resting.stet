@@ -6,14 +6,11 @@
 
 import math { tau }
 import ./front { Front }
+import ./reaches { Reach, Reaches }
 import ./surface { Disk, Offset, Surface }
 
-// The angles within which the new disk might meet one disk of the front. The front can overhang, so
-// `left` and `right` aren't in order along it, but the other two are.
-type Reach { left: F64, right: F64, leftmost_from_here: F64, rightmost_up_to_here: F64 }
-
-// A disk of the front, and the positions of those that a disk touching it might meet.
-type Anchor { position: Int, disk: Disk, first: Int, last: Int, back: Offset, forward: Offset }
+// A disk of the front, and the ways that the front goes from it.
+type Anchor { position: Int, disk: Disk, back: Offset, forward: Offset }
 
 // A free place, and the numbers of the two items that it rests against, with the newer first. It's
 // held if it touches the floor, or a disk on each side. From any other place, a disk could roll
@@ -31,6 +28,7 @@ type Search {
   // The overlap that a place may have. It's short of the tolerance, to leave room for rounding.
   slack: F64,
   floor: F64,
+  reaches: Reaches,
   places: List<Place> = [],
   lowest: F64 = F64.infinity(),
 }
@@ -45,15 +43,13 @@ internal fn resting_place(front: Front, radius: F64) -> Disk? {
   if not surface.has_room_for(radius, slack) { return none }
 
   floor = surface.floor_for(radius, slack)
-  var search = Search { surface, front, radius, tolerance, slack, floor }
+  reaches = reaches_for(front, radius)
+  var search = Search { surface, front, radius, tolerance, slack, floor, reaches }
   search.try_empty_floor()
-  reaches = search.reaches()
   for position in 0..front.size() {
-    anchor = search.anchor_at(position, reaches)
+    anchor = search.anchor_at(position)
     search.try_floor(anchor)
-    for other in position + 1..=min(anchor.last, position + front.size()) {
-      search.try_pair(anchor, other)
-    }
+    search.try_pairs(anchor)
   }
 
   lowest = try search.places.min_by(place => place.disk.rise)
@@ -87,52 +83,16 @@ fn tie_angle(surface: Surface, place: Disk, tolerance: F64) -> F64 {
   if is_at_seam { place.angle - tau } else { place.angle }
 }
 
-fn Search.reaches(self) -> List<Reach> {
-  var reaches = List.filled_by(@front.size(), position => {
-    disk = @front.disk_at(position)
-    sweep = @surface.widest_sweep(disk.rise, disk.radius + @radius + @tolerance)
-    (left, right) = (disk.angle - sweep, disk.angle + sweep)
-    Reach { left, right, leftmost_from_here: left, rightmost_up_to_here: right }
-  })
-
-  // Each running limit starts from the neighboring turn of the chain.
-  var leftmost = F64.infinity(), rightmost = -F64.infinity()
-  for reach in reaches {
-    leftmost = min(leftmost, reach.left + tau)
-    rightmost = max(rightmost, reach.right - tau)
-  }
-
-  for edit reach in reaches {
-    rightmost = max(rightmost, reach.right)
-    reach.rightmost_up_to_here = rightmost
-  }
-
-  for position in reverse 0..reaches.size {
-    leftmost = min(leftmost, reaches[position].left)
-    reaches[position].leftmost_from_here = leftmost
-  }
-
-  reaches
+fn reaches_for(front: Front, radius: F64) -> Reaches {
+  margin = front.tolerance + front.surface.rounding()
+  Reaches.of(List.filled_by(front.size(), position => {
+    disk = front.disk_at(position)
+    sweep = front.surface.widest_sweep(disk.rise, disk.radius + radius + margin)
+    Reach { left: disk.angle - sweep, right: disk.angle + sweep }
+  }))
 }
 
-fn reach_at(reaches: [Reach], position: Int) -> Reach {
-  if 0 <= position < reaches.size { return reaches[position] }
-  reach = reaches[position.floor_mod(reaches.size)]
-  shift = F64(position.floor_div(reaches.size)) * tau
-  Reach {
-    left: reach.left + shift,
-    right: reach.right + shift,
-    leftmost_from_here: reach.leftmost_from_here + shift,
-    rightmost_up_to_here: reach.rightmost_up_to_here + shift,
-  }
-}
-
-fn Search.anchor_at(self, position: Size, reaches: [Reach]) -> Anchor {
-  reach = reaches[position]
-  var first: Int = position, last: Int = position
-  while reach_at(reaches, first - 1).rightmost_up_to_here >= reach.left { first -= 1 }
-  while reach_at(reaches, last + 1).leftmost_from_here <= reach.right { last += 1 }
-
+fn Search.anchor_at(self, position: Size) -> Anchor {
   disk = @front.disk_at(position)
   down = Offset { right: 0.0, up: -1.0 }
   back = if @front.has_rim_after(position - 1) {
@@ -147,7 +107,7 @@ fn Search.anchor_at(self, position: Size, reaches: [Reach]) -> Anchor {
     @surface.heading(disk, @front.disk_at(position + 1))
   }
 
-  Anchor { position, disk, first, last, back, forward }
+  Anchor { position, disk, back, forward }
 }
 
 // Tries angle 0 if the whole floor is free. If that's partway up a cone, the disk may still rest
@@ -168,8 +128,19 @@ fn Search.try_floor(edit self, anchor: Anchor) {
   for angle in [anchor.disk.angle + sweep, anchor.disk.angle - sweep] {
     place = Disk { angle, rise: @floor, radius: @radius }
     if anchor.faces(@surface.heading(anchor.disk, place)) {
-      @keep_if_free(anchor, the_floor, place)
+      @keep_if_free(place, anchor.position, @front.item_at(anchor.position), the_floor)
     }
+  }
+}
+
+// Tries the anchor with each disk to its right whose reach meets its own, for up to one turn.
+fn Search.try_pairs(edit self, anchor: Anchor) {
+  right = @reaches.at(anchor.position).right
+  var position = anchor.position
+  loop {
+    position = @reaches.after(position, right) else return
+    if position > anchor.position + @front.size() { return }
+    @try_pair(anchor, position)
   }
 }
 
@@ -187,7 +158,8 @@ fn Search.try_pair(edit self, anchor: Anchor, position: Int) {
     // Near a tip, the unrolled sheet can show a contact that the cone doesn't have.
     place = Disk { angle: @surface.angle_after(anchor.disk, step), rise, radius: @radius }
     if @surface.gap_across(place, other, other.angle - place.angle) <= @slack {
-      @keep_if_free(anchor, @front.item_at(position), place)
+      smaller = if other.radius < anchor.disk.radius { position } else { anchor.position }
+      @keep_if_free(place, smaller, @front.item_at(anchor.position), @front.item_at(position))
     }
   }
 }
@@ -227,14 +199,16 @@ fn Anchor.faces(self, step: Offset) -> Bool {
 // This is positive if `b` points counterclockwise from `a`.
 fn cross(a: Offset, b: Offset) -> F64 { a.right * b.up - a.up * b.right }
 
-fn Search.keep_if_free(edit self, anchor: Anchor, other_support: Int, place: Disk) {
+// The search for disks in the way works outward from `beside`, which is the position of the
+// smaller support. Its neighbors are the likeliest, while a large one's may be far from the place.
+fn Search.keep_if_free(edit self, place: Disk, beside: Int, support: Int, other_support: Int) {
   if not @surface.holds(place, @slack) { return }
 
-  // The disks beside the anchor are the likeliest to be in the way, so this works outward.
   var touches_left = false, touches_right = false
-  for away in 0..=max(anchor.last - anchor.position, anchor.position - anchor.first) {
-    for position in [anchor.position + away, anchor.position - away] {
-      disk = @front.disk_at(position)
+  var onward = @reaches.after(beside, place.angle), back = @reaches.before(beside + 1, place.angle)
+  while onward is not none or back is not none {
+    for next in [onward, back] {
+      disk = @front.disk_at(next else continue)
       gap = @surface.gap_across(disk, place, place.angle - disk.angle)
       if gap < -@slack { return }
       if gap <= @tolerance {
@@ -244,10 +218,13 @@ fn Search.keep_if_free(edit self, anchor: Anchor, other_support: Int, place: Dis
         if aside > @tolerance { touches_right = true }
       }
     }
+
+    if onward is some(position) { onward = @reaches.after(position, place.angle) }
+    if back is some(position) { back = @reaches.before(position, place.angle) }
   }
 
   is_held = place.rise <= @floor + @tolerance or (touches_left and touches_right)
-  @keep(place, @front.item_at(anchor.position), other_support, is_held)
+  @keep(place, support, other_support, is_held)
 }
 
 fn Search.keep(edit self, place: Disk, support: Int, other_support: Int, is_held: Bool) {
