@@ -1,6 +1,6 @@
-// Times large charts whose items are added largest first, and checks where they go.
+// Times large charts and a head whose items are added largest first, and checks where they go.
 
-import sunflower { Counts, Pattern, Stack, Surface }
+import sunflower { Counts, Head, Pattern, Stack, Surface }
 
 // Each run may take 10 seconds on a machine where 20,000 equal items take 1.6, and longer in
 // proportion on one that's slower or busy.
@@ -51,6 +51,19 @@ fn chart_after_one_large_item_is_right(limit: Duration) -> Bool? {
     and rests_on(pattern, 19_198) == [18_694, 18_932]
 }
 
+fn ranked_head_is_right(limit: Duration) -> Bool? {
+  var head = Head<Int>.new(sunflower.pressed)
+  start = Clock.monotonic()
+  for item, radius in ranked(100_000) {
+    _ = head.add(item, radius)
+    if Clock.monotonic() - start > limit { return none }
+  }
+
+  is_at(head.pattern, 99_999, 78.8972, 1218.41864)
+    and head.pattern.neighbors[99_999] == [498, 24_974]
+    and contacts(head.pattern) == 271_617
+}
+
 fn passes(name: Str, is_right: Bool?) -> Bool {
   verdict = match is_right {
     none => "took too long"
@@ -67,6 +80,7 @@ fn main() -> u8 {
   results = [
     passes("the ranked chart", ranked_chart_is_right(limit)),
     passes("the chart after one large item", chart_after_one_large_item_is_right(limit)),
+    passes("the ranked head", ranked_head_is_right(limit)),
   ]
 
   if results.has(false) { 1 } else { 0 }
