@@ -1,7 +1,7 @@
 // Checks that no order of sizes from large to small makes an item's time grow faster than the
 // README says. Each run is compared with one of equal items, so a slow machine doesn't matter.
 
-import sunflower { Stack, Surface }
+import sunflower { Head, Stack, Surface }
 
 // How many times as long as the equal items a run may take.
 const leeway = 10
@@ -60,8 +60,30 @@ fn slow_stacks() -> List<Text> {
   slow
 }
 
+fn time_head(count: Size, angle: F64, limit: Duration, radius: fn(Size) -> F64) -> Duration {
+  var head = Head<Int>.new(sunflower.pressed, angle)
+  time_of(count, limit, item => _ = head.add(item, radius(item)))
+}
+
+fn slow_heads() -> List<Text> {
+  count = 50_000
+  limit = time_head(count, sunflower.golden_angle, 1m, _ => 1.0) * leeway
+
+  var slow = List<Text>()
+  for angle in [sunflower.golden_angle, 1.0] {
+    for sizes in Sizes.all {
+      time = time_head(count, angle, limit, item => radius_of(sizes, item, count))
+      if time > limit {
+        slow.push("a head of {sizes.name} items at {angle} took over {limit}")
+      }
+    }
+  }
+
+  slow
+}
+
 fn main() -> u8 {
-  slow = slow_stacks()
+  slow = slow_stacks() + slow_heads()
   for run in slow { Console.print(run) }
   if slow.is_empty() { 0 } else { 1 }
 }
