@@ -179,7 +179,7 @@ These hold for every call that finishes without a panic.
 - A trim is refused only if the stack is empty, and never makes the surface longer. It cuts off all that's above the last item's edge, or above the highest edge if that would cut too far into another item.
 
 **Neighbors, counts and spirals,** including those of a starting ring
-- Two items are each other's neighbors exactly when they touch. They're listed oldest first, and only once.
+- Two items are each other's neighbors exactly when they touch, so the search for them never skips one, even by rounding. They're listed oldest first, and only once.
 - A stack's front is a loop of placed items, each touching the next, or one item that reaches all the way around. It may be broken by one stretch of bare rim, but once that's closed it stays closed.
 - An item that `add` has just placed is on the front, and touches nothing there but the items on either side of it.
 - A stack's counts are exactly those of the steps up and down along its front, or 0 while that has bare rim.

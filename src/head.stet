@@ -3,8 +3,9 @@
 
 import math { pi, tau }
 import ./counts { Counts, Hand, Parents }
-import ./pattern { Pattern, Placed }
+import ./pattern { Pattern, Placed, is_ascending }
 import ./surface { Disk, Surface, is_length, shorter_way }
+import ./wedges { Wedge }
 
 // About 137.5 degrees.
 pub const golden_angle = pi * (3.0 - 5.0.sqrt())
@@ -26,7 +27,10 @@ pub type Head<Item: Owned> {
   area: F64 = 0.0,
   last_left: Link = Link {},
   last_right: Link = Link {},
+  wedges: Wedge = :empty,
 }
+  claim identical(@pattern.surface, Surface.plane())
+  claim every index, placed in @pattern.placed { @wedges.holds(index, placed.disk) }
   claim @last_left.is_last_in(@pattern.placed, :left)
   claim @last_right.is_last_in(@pattern.placed, :right)
 
@@ -122,15 +126,30 @@ pub fn Head.add(edit self, take item: Item, radius: F64) -> Size fails HeadError
   index = @pattern.placed.size
   rise = @spacing * (@area + radius * radius / 2.0).sqrt()
   disk = Disk { angle: (F64(index) * @angle).floor_mod(tau), rise, radius }
-  touched = @pattern.touched_by(disk)
+  touched = @touched_by(disk)
 
   parents = Parents { left: @nearest(disk, touched, :left), right: @nearest(disk, touched, :right) }
   if parents.left is some(older) { @last_left = Link { item: index, step: index - older } }
   if parents.right is some(older) { @last_right = Link { item: index, step: index - older } }
   counts = Counts { left: @last_left.count_at(index), right: @last_right.count_at(index) }
   @pattern.add(item, disk, touched, parents, counts)
+  @wedges.add(index, disk)
   @area += radius * radius
   index
+}
+
+// The numbers of the items that a new disk would touch, oldest first.
+fn Head.touched_by(self, disk: Disk) -> List<Size> {
+  claim @pattern.is_all_touched_by(disk, result) and is_ascending(result)
+
+  // Trying each item that reaches this far out is quicker if they're few, or if many of them touch,
+  // as on a spoke.
+  contacts = @pattern.neighbors.last()?.size else 0
+  if @pattern.is_above_all_but(disk, 32 + 8 * contacts) { return @pattern.touched_by(disk) }
+
+  var nearby = List<Size>()
+  @wedges.gather(disk, @pattern.tolerance, edit nearby)
+  @pattern.touched_among(nearby, disk)
 }
 
 // Of the touched items that a new disk is counterclockwise from (for a right spiral) or clockwise

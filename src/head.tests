@@ -33,8 +33,19 @@ test "neighbors are the disks that touch in the plane" (sizes: List<u8>, is_loos
   tolerance = if is_loose { 7.3 } else { 0.0 }
   var head = Head<u8>.new(pressed, tolerance: tolerance)
   for size in sizes { _ = head.add(size, F64(size) + 1.0) }
+  check_neighbors(head)
+}
 
-  placed = head.pattern.placed
+// A long tail of small items is all at nearly one rise, so these are searched by angle.
+test "they still are in a head whose largest items come first" {
+  (angle, unit) = (each(golden_angle, -1e-3, 0.8 * pi, 1.0), each(1e-40, 1.0, 1e40))
+  var head = Head<u8>.new(pressed, angle, each(0.0, 0.0073) * unit)
+  for rank in 1..=300 { _ = head.add(0, unit / F64(rank)) }
+  check_neighbors(head)
+}
+
+fn check_neighbors(head: Head<u8>) {
+  (placed, tolerance) = (head.pattern.placed, head.pattern.tolerance)
   for index, a in placed {
     var expected = List<Size>()
     for other, b in placed {

@@ -63,7 +63,7 @@ pub type Pattern<Item: Owned> {
     }
   }
 
-spec fn is_ascending(items: [Size]) -> Bool {
+internal spec fn is_ascending(items: [Size]) -> Bool {
   every later in 0..items.size {
     every at in 0..later { items[at] < items[later] }
   }
@@ -270,6 +270,27 @@ internal fn Pattern.touched_by(self, disk: Disk) -> List<Size> {
 
   touched.reverse()
   touched
+}
+
+// The same, given some items that include all of those.
+internal fn Pattern.touched_among(self, items: [Size], disk: Disk) -> List<Size> {
+  proved require every index, placed in @placed {
+    if @surface.touches(placed.disk, disk, @tolerance) { items.has(index) }
+  }
+
+  claim @is_all_touched_by(disk, result)
+  claim is_ascending(result)
+
+  var touched = items.filter(item => @surface.touches(@placed[item].disk, disk, @tolerance))
+  touched.sort()
+  touched.dedup()
+  touched
+}
+
+// Whether a new disk is too high to touch any items but the newest few.
+internal fn Pattern.is_above_all_but(self, disk: Disk, newest: Int) -> Bool {
+  crest = @crests.get(@crests.size - newest - 1) else return true
+  crest < disk.rise - disk.radius - @tolerance
 }
 
 internal spec fn Pattern.is_all_touched_by(self, disk: Disk, items: [Size]) -> Bool {

@@ -278,9 +278,13 @@ internal fn Surface.rounding(self) -> F64 { 1e-14 * max(tau * @widest_radius(), 
 
 // The distance between two points `sweep` radians apart, where the surface's radius is 1. Once they
 // are half a circle apart on the unrolled sheet, the shortest path goes through the tip.
-fn Surface.chord(self, sweep: F64) -> F64 {
+internal fn Surface.chord(self, sweep: F64) -> F64 {
   if @flare == 0.0 { return sweep.abs() }
-  2.0 * (min((@flare * sweep).abs(), pi) / 2.0).sin() / @flare.abs()
+
+  // Up to a right angle, a sine is always at least half its angle, so the `max` changes nothing. It
+  // tells the prover so, which a head's search for neighbors relies on.
+  half = min((@flare * sweep).abs(), pi) / 2.0
+  2.0 * half.sin().max_ignoring_nan(half / 2.0) / @flare.abs()
 }
 
 // The same direction as an angle, from -pi to pi.

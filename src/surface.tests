@@ -47,6 +47,11 @@ test "a gap on a cone is measured on the unrolled sheet" {
   expect narrowing.gap(dot(0.0, 7.0), dot(pi, 6.0)).is_near(5.0, 1e-12)
 }
 
+test "a chord is exactly twice the sine of half its sweep" {
+  sweep = each(0.0, 1e-300, 1e-9, 0.5, 1.0, 2.0, 3.0, pi)
+  expect Surface.plane().chord(sweep) == 2.0 * (sweep / 2.0).sin()
+}
+
 test "a cone that's nearly a cylinder loses no precision" {
   cone = Surface.cone(10.0, 10.0 + 1e-13, 100.0)
   expect cone.gap(dot(0.0, 1.0), dot(0.3, 5.0)).is_near(5.0, 1e-12)
