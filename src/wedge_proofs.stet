@@ -30,14 +30,6 @@ proof fn half_is_bounded(direct: F64, far: F64, sweep: F64, short: F64) {
   claim min(direct, tau - far) / 2.0 - 1e-12 <= 4.0
 
   spec apart = min(direct, tau - far)
-  prove -7.0 <= apart <= 7.0
-  prove apart <= direct and apart <= tau - far
-  prove apart <= sweep + 2e-13
-  prove apart <= tau - sweep + 2e-13
-  prove apart <= pi + 3e-13
-  prove if sweep <= tau - sweep { short >= sweep - 1e-13 }
-  prove if sweep > tau - sweep { short >= tau - sweep - 1e-13 }
-  prove apart <= short + 4e-13 by { cases sweep <= tau - sweep }
   prove apart / 2.0 - 1e-12 <= short / 2.0 - 1e-13
   prove apart / 2.0 - 1e-12 <= pi / 2.0 - 1e-13
 }
@@ -66,10 +58,6 @@ proof fn chord_is_half_sweep(sweep: F64) {
 proof fn doubling_is_bounded(turn: F64, sine: F64) {
   require 0.0 <= turn <= 4.0, turn / 2.0 / 2.0 <= sine
   claim 2.0 * sine / 1.0 >= turn / 2.0 - 1e-13
-
-  prove 0.0 <= turn / 2.0 / 2.0
-  prove 2.0 * (turn / 2.0 / 2.0) / 1.0 >= turn / 2.0 - 1e-13
-  prove 2.0 * (turn / 2.0 / 2.0) / 1.0 <= 2.0 * sine / 1.0
 }
 
 // Rounding never swaps the order of two numbers, so each step of the bound stays at or under the
@@ -112,16 +100,11 @@ proof fn product_grows(a: F64, b: F64, c: F64, d: F64) {
 proof fn root_grows(a: F64, b: F64, climb: F64) {
   require 0.0 <= a, not (b < a)
   claim 0.0 <= a.sqrt() and not ((climb * climb + b).sqrt() < a.sqrt())
-
-  prove not (climb * climb < 0.0)
-  prove not (climb * climb + b < a)
 }
 
 proof fn difference_grows(a: F64, b: F64, small: F64, large: F64, other: F64) {
   require 0.0 <= a, not (b < a), 0.0 < small <= large, 0.0 < other
   claim not (b - (small + other) < a - (large + other))
 
-  prove 0.0 <= small + other <= large + other
   prove not (b - (small + other) < a - (small + other))
-  prove not (a - (small + other) < a - (large + other))
 }
