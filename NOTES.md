@@ -1,7 +1,7 @@
 # Notes
 
 ## Open questions about the spec
-None.
+- **Is an item held if one of its two sides is an overhang?** The ticket says that contacts on both sides hold it, and that's the rule here, whether they're lower or higher. Under an overhang, such an item can sometimes still slip a little lower. Leaving those places out changed about 1 in 2,000 random stacks, and all that were looked at had a coarse tolerance.
 
 ## Rules that must always hold
 1. Adding an item never moves one that's already placed, and an item that's refused changes nothing.

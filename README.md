@@ -160,7 +160,18 @@ Here disks may overlap, and those that do are neighbors. At a spacing of `presse
 
 A stack's counts are those of the steps up and down along its front, and a level step counts as both. They're 0 until the contacts go all the way around. A head's come from the newest item's closest contact on each side: if that's with the item 34 before it, there are 34 spirals of that hand. If it has no contact on one side, that side keeps its count for up to that many such items in a row, and is then 0 until an item has a contact there. With mixed sizes the counts can flicker from item to item, and `zones()` leaves that out.
 
-Each item takes time in proportion to the length of the front. On one core, stacking 10,000 equal items on a cone took 0.6 s, and 100,000 took 25 s. A head of 100,000 took 2 s. Items of very different sizes are slower, since every pair of small ones beside a large one is tried. On a flat disk, 4,000 small items took 0.3 s alone, and 3 s beside one that was a thousand times as wide. A starting ring of 4,181 items took 0.3 s, and one of 46,368 took 35 s. Choosing counts took under a second, even for the smallest radius. Moving the rim takes the same time however many items there are.
+Each stacked item takes time in proportion to the length of the front, which is about the two counts added together. An item that's much larger than those on the front takes longer, since it tries every pair of them that it could span. A head's items take about the same time each, unless they have many contacts. These times are for one core:
+
+| Job | Time |
+|-|-|
+| 10,000 equal items on a cone, or 100,000 | 0.4 s, or 13 s |
+| 20,000 items of radius 1 on a flat disk, alone or after one of radius 100 | 1.5 s, or 4 s |
+| 4,000 items of radius 1000/i on a flat disk, smallest first or largest first | 0.2 s, or 2.5 s |
+| One item of radius 1,000, on a row of 4,000 of radius 1 | 0.3 s |
+| A head of 100,000 items, equal or of radius 1000/i | 0.3 s, or 0.2 s |
+| A starting ring of 4,181 items, or 46,368 | 0.1 s, or 19 s |
+
+Choosing counts took under a second, even for the smallest radius. Moving the rim takes the same time however many items there are.
 
 ## What's proved
 These hold for every call that finishes without a panic.
@@ -205,5 +216,6 @@ These hold for every call that finishes without a panic.
 - The formulas for the finest tolerance, and for the tip's height of a cone that wasn't made with one.
 - That `height` and `top_radius` match where the rim is after a move or a trim. The proofs measure up the surface, so they don't show that it's safe to cut at those figures.
 - A head's positions.
+- How long any call takes.
 
 A stack's places, ties, parents and counts are compared with a slow model that keeps no front. That's done for the first 30 items and again after 300, on cylinders and cones, with equal and mixed sizes, and at tolerances from 1e-9 to nearly a tenth of the smallest radius. So are starting rings of up to 30 items, the 12 items after them, the counts that suit, and stacks whose rim is moved or trimmed every three items. Shapes that are too awkward for the model, such as a flat disk that's filled from its center, are only searched for overlaps, wrong neighbors and lower places that were passed up. A head's neighbors, parents and counts are compared with plain geometry in the plane.
