@@ -35,16 +35,16 @@ demo/main.stet is a longer program, which prints an SVG picture of a cone, a ste
 | Call | What it does |
 |-|-|
 | `Surface.cylinder(radius, height)` | Makes a cylinder. |
-| `Surface.cone(bottom_radius, top_radius, height)` | Makes a cone that narrows or widens. A radius of 0 is a tip, and a height of 0 makes a flat ring. |
+| `Surface.cone(bottom_radius, top_radius, height)` | Makes a cone that narrows or widens, so either end may be its bottom. A radius of 0 is a tip, and a height of 0 makes a flat ring. |
 | `Stack<Item>.new(surface, tolerance)` | Starts a stack at the surface's bottom. The tolerance is optional. |
 | `stack.add(item, radius)` | Places an item, and returns its number. It fails with `:no_room`, `:bad_radius` or `:too_small`, and then changes nothing. |
 
 - **Items are disks that lie in the surface,** like stickers, and are measured along it. Use any unit of length. Solid beads are closer through space than along a curved surface, so allow for that if they're large beside its radius.
 - **A disk can't cover a tip,** or a flat surface's center. So a flat disk of radius 3 that's filled from its edge takes six items of radius 1, and refuses a seventh in the middle.
 - **Each takes the lowest place on the front,** which is the ring of touching disks along the top of the stack. It never goes into a hole that's closed off below that.
-- **Ties go to a place where the item is held, and then to the smallest angle.** Places are tied if they're within the tolerance of the lowest. An item is held if it touches the bottom rim, or touches a disk on its left and a disk on its right. From any other place it could roll lower, so it only takes one if no tied place holds it. The first item is at angle 0, and the first row runs counterclockwise from it.
+- **Ties go to a place where the item is held, and then to the smallest angle.** Places are tied if they're within the tolerance of the lowest. An item is held if it touches the bottom rim, or touches a disk on its left and a disk on its right. From any other place it could roll lower, so it only takes one if no tied place holds it. Contacts on both sides hold an item even if one is an overhang, though such an item can sometimes slip a little lower. The first item is at angle 0, and the first row runs counterclockwise from it.
 - **A disk is on an item's left or right** if its center is off to that side by more than the tolerance, measured around the surface at the item's rise. It may be lower or higher, and one that's touched both ways around is on both sides. For an item that's too wide for the bottom of a widening cone, the rise where it first fits counts as the rim.
-- **The tolerance** is how far two disks may overlap, how far apart they may be and still touch, and how close two places have to be in rise to tie. By default it's a billionth of the surface's widest radius, or 1e-13 of its length if that's more. An item's radius must be at least ten times the tolerance.
+- **The tolerance** is how far two disks may overlap, how far apart they may be and still touch, and how close two places have to be in rise to tie. By default it's a billionth of the surface's widest radius, or the finest that's allowed if that's more. The finest is 1e-13 of the surface's length or widest circumference, whichever is more. An item's radius must be at least ten times the tolerance.
 - **Fibonacci counts have to be chosen, or grow from small ones.** Choose them as below, begin at the tip of a slender cone, or use items about as wide as the cylinder that slowly shrink. Otherwise equal items on a wide rim make a honeycomb, with about as many spirals each way.
 
 ## Starting from chosen spirals
@@ -90,7 +90,7 @@ A start that fails changes nothing, and gives the first of these that applies:
 - **The starting ring is a closed zigzag of touching disks,** on equally spaced levels. Item 0 is on the bottom rim at angle 0, and the rest are numbered by level and then by angle. They're ordinary items, though they don't take the lowest places, and their counts are 0 and 0 until the last. Later items may be any size, and never go under the ring.
 - **A ring fits** if it closes, lies between the rims, and has no contacts but its own steps. Where rounding would decide that, it may be refused.
 - **On a cylinder, each pair of counts has a range.** With L left and R right, the circumference divided by the items' diameter must be over √(L² + R² − LR) and under √(L² + R² + LR). For 8/13 that's from 11.4 to 18.4. A cone has no such upper limit, as its counts change anyway.
-- **Items of the ring's radius keep its counts all the way up a cylinder,** at the default tolerance. That isn't promised within a thousandth of either end of the range. It can fail a little further in on a cylinder that's over ten million diameters tall, or was when its tolerance was set, and for a ring of over 16,000 items with one count about twice the other. A coarse tolerance doesn't promise to keep a band's counts, even though held places come first, so check `zones()`.
+- **Items of the ring's radius keep its counts all the way up a cylinder,** at the default tolerance. That isn't promised under 1.001 times the range's lower end, or over 0.999 times its upper one. It can fail a little further in on a cylinder that's over ten million diameters tall, or was when its tolerance was set, and for a ring of over 16,000 items with one count about twice the other. A coarse tolerance doesn't promise to keep a band's counts, even though held places come first, so check `zones()`.
 - **If nothing fits, a slightly different radius may help.** Nothing fits at a slender cone's tip, on some steep cones, or on a band that's too short for the ring, which is up to three diameters tall.
 
 ## Moving the top rim
