@@ -1,8 +1,13 @@
 import math { pi }
 import random
 
-fn equal_seeds(count: Size, spacing: F64, angle: F64 = golden_angle) -> Head<Int> {
-  var head = Head<Int>.new(spacing, angle)
+fn equal_seeds(
+  count: Size,
+  spacing: F64,
+  angle: F64 = golden_angle,
+  tolerance: F64 = 0.0,
+) -> Head<Int> {
+  var head = Head<Int>.new(spacing, angle, tolerance)
   for seed in 0..count { _ = head.add(seed, 1.0) }
   head
 }
@@ -26,6 +31,16 @@ test "a larger item takes up a wider ring" {
 
 test "equal seeds that are set apart never touch" {
   expect equal_seeds(1000, apart).pattern.neighbors.all(neighbors => neighbors.is_empty())
+}
+
+test "they have spirals at a tolerance that spans their gaps" {
+  loose = equal_seeds(300, apart, tolerance: 0.6).pattern
+  expect loose.counts() == Counts { left: 34, right: 55 } and loose.neighbors[299] == [244, 265]
+  expect loose.neighbors.sum(others => others.size) == 2 * 507
+
+  tight = equal_seeds(300, apart, tolerance: 0.3).pattern
+  expect tight.counts() == Counts { left: 34, right: 0 } and tight.neighbors[299] == [265]
+  expect tight.neighbors.sum(others => others.size) == 2 * 281
 }
 
 test "neighbors are the disks that touch in the plane" (sizes: List<u8>, is_loose: Bool) {

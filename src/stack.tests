@@ -78,6 +78,16 @@ test "two disks that meet at a flat surface's center are opposite, and their not
   expect stack.pattern.placed[1].disk.angle.is_near(pi, 1e-12)
 }
 
+test "two disks that meet at the center of a flat disk close off both sides" {
+  var stack = Stack<Int>.new(Surface.cone(10.0, 0.0, 0.0))
+  for index in 0..2 {
+    disk = stack.pattern.placed[stack.add(index, 5.0)].disk
+    expect disk.angle.is_near(F64(index) * pi, 1e-12) and disk.rise == 5.0
+  }
+
+  expect stack.add(2, 1.0) fails :no_room
+}
+
 test "a disk that moves up a cone to just clear another is at angle 0" {
   // This unrolls to 60 degrees, so the first disk reaches up to 1.5, and the second down to 1.5.
   unit = each(1.0, 25.4)

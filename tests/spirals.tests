@@ -1,7 +1,8 @@
 import math { pi, tau }
 import ../sunflower {
-  Counts, Hand, Head, Pattern, Stack, Surface, Transition, apart, golden_angle, pressed,
+  Counts, Hand, Head, Pattern, Stack, Surface, Transition, Zone, apart, golden_angle, pressed,
 }
+import ./starting { fill }
 
 fn stacked(surface: Surface, count: Size, radius_of: fn(Int) -> F64) -> Pattern<Int> {
   var stack = Stack<Int>.new(surface)
@@ -116,6 +117,23 @@ test "so does a head" {
   expect families(head(800, pressed)).last_items(4) == [(13, 21), (21, 34), (34, 55), (55, 89)]
 }
 
+fn filled_from_tip(top_radius: F64) -> Pattern<Int> {
+  var stack = Stack<Int>.new(Surface.cone(0.0, top_radius, 100.0))
+  fill(edit stack, 1.0)
+  stack.pattern
+}
+
+test "a cone's width doesn't tell whether it will have Fibonacci counts" {
+  set_time_limit(120s)
+  (narrow, middle, wide) = (filled_from_tip(15.0), filled_from_tip(20.0), filled_from_tip(25.0))
+  expect (narrow.placed.size, middle.placed.size, wide.placed.size) == (1227, 1675, 2102)
+  expect narrow.zones().last()
+    == Zone { first: 694, last: 1226, counts: Counts { left: 34, right: 21 } }
+  expect middle.zones().is_empty() and middle.counts() == Counts { left: 41, right: 51 }
+  expect wide.zones().last()
+    == Zone { first: 1244, last: 2101, counts: Counts { left: 55, right: 34 } }
+}
+
 test "a stack gains its spirals one at a time" {
   changes = shrinking(700).transitions().last_items(8)
   expect changes[0].before == Counts { left: 8, right: 5 }
@@ -179,6 +197,12 @@ test "as many spirals cross a settled zone as were counted, and each is a chain 
       }
     }
   }
+}
+
+test "where a spiral forks, the item at the fork also starts the new branch" {
+  pattern = head(12, pressed)
+  expect pattern.spirals(:left) == [[0, 2, 7], [0, 5, 10], [1, 6, 11], [3, 8], [4, 9]]
+  expect pattern.spirals(:right) == [[0, 1, 4], [0, 3, 6], [2, 5], [1, 9], [2, 10], [3, 11]]
 }
 
 test "the spirals of a honeycomb skip its level contacts" {

@@ -93,6 +93,21 @@ test "a small item doesn't go under the ring" {
   expect stack.pattern.counts() == Counts { left: 9, right: 13 }
 }
 
+test "a flat ring that's started takes mixed sizes, and can be trimmed" {
+  flat = Surface.cone(5.0, 20.0, 0.0)
+  expect suitable(flat, 1.0) == Counts { left: 13, right: 21 }
+
+  var stack = started(flat, 13, 21, 1.0)
+  for radius in [1.0, 2.0, 0.5] { _ = stack.add(0, radius) }
+  expect is_at(stack, 34, 354.6611, 3.66314) and is_at(stack, 35, 131.1699, 4.97961)
+  expect is_at(stack, 36, 270.4664, 2.87131) and stack.pattern.neighbors[36] == [15, 23]
+  expect stack.pattern.placed[36].parents == Parents { left: none, right: 15 }
+  expect stack.pattern.counts() == Counts { left: 14, right: 20 }
+
+  stack.trim()
+  expect stack.pattern.surface.top_radius.is_near(11.97961, 5e-6)
+}
+
 test "a pine cone that's started at its base goes down through the Fibonacci numbers" {
   var stack = started(Surface.cone(20.0, 0.0, 120.0), 21, 34, 2.0)
   fill(edit stack, 2.0)
