@@ -3,20 +3,49 @@ import random
 import ../sunflower { Counts, Disk, Stack, Surface }
 import ./model { Shape }
 
-table Form      | bottom: F64 | top: F64   | height: F64 {
-  thin_cylinder | 0.4         | 0.4        | 60.0
-  cylinder      | 1.5         | 1.5        | 60.0
-  five_around   | 10.0 / tau  | 10.0 / tau | 60.0
-  short_band    | 3.0         | 3.0        | 3.0
-  spire         | 1.5         | 0.0        | 12.0
-  roof          | 4.0         | 0.0        | 2.0
-  horn          | 0.0         | 4.0        | 30.0
-  trumpet       | 0.0         | 9.0        | 18.0
-  funnel        | 0.0         | 8.0        | 5.0
-  bowl          | 1.0         | 8.0        | 8.0
-  flat_outward  | 0.5         | 8.0        | 0.0
-  flat_inward   | 4.0         | 0.5        | 0.0
-  flat_filled   | 4.0         | 0.0        | 0.0
+// A modeled form is compared with the model. On an awkward one, round sizes often only just touch,
+// and most of those are too much for the model.
+table Form             | bottom: F64 | top: F64          | height: F64   | is_modeled: Bool | is_awkward: Bool {
+  thin_cylinder        | 0.4         | 0.4               | 60.0          | true             | false
+  cylinder             | 1.5         | 1.5               | 60.0          | true             | false
+  short_band           | 3.0         | 3.0               | 3.0           | true             | false
+  spire                | 1.5         | 0.0               | 12.0          | true             | false
+  roof                 | 4.0         | 0.0               | 2.0           | true             | false
+  horn                 | 0.0         | 4.0               | 30.0          | true             | false
+  trumpet              | 0.0         | 9.0               | 18.0          | true             | false
+  funnel               | 0.0         | 8.0               | 5.0           | true             | false
+  bowl                 | 1.0         | 8.0               | 8.0           | true             | false
+  flat_outward         | 0.5         | 8.0               | 0.0           | true             | false
+  flat_inward          | 4.0         | 0.5               | 0.0           | true             | false
+  five_around          | 10.0 / tau  | 10.0 / tau        | 60.0          | true             | true
+  flat_to_center       | 4.0         | 0.0               | 0.0           | true             | true
+  nearly_cylinder      | 10.0 / tau  | 10.0 / tau + 1e-3 | 60.0          | false            | true
+  half_circle_from_tip | 0.0         | 6.0               | 108.0.sqrt()  | false            | true
+  half_circle_to_tip   | 6.0         | 0.0               | 108.0.sqrt()  | false            | true
+  sixth_of_a_circle    | 0.0         | 10.0              | 3500.0.sqrt() | false            | true
+  needle               | 0.0         | 2.0               | 200.0         | false            | true
+  flat_from_center     | 0.0         | 8.0               | 0.0           | false            | true
+  nearly_flat          | 0.0         | 8.0               | 1e-4          | false            | true
+  pinhole              | 1e-9        | 8.0               | 0.0           | false            | true
+}
+
+type ModeledForm = Form where it.is_modeled
+type AwkwardForm = Form where it.is_awkward
+
+const modeled_forms: List<Form> = Form.all.filter(form => form.is_modeled)
+const awkward_forms: List<Form> = Form.all.filter(form => form.is_awkward)
+
+fn Form.shape(self, tolerance: F64) -> Shape {
+  Shape { bottom: @bottom, top: @top, height: @height, tolerance }
+}
+
+fn Form.surface(self, unit: F64) -> Surface {
+  Surface.cone(@bottom * unit, @top * unit, @height * unit)
+}
+
+// An empty stack with the surface and the tolerance that the model has.
+fn stack_on(shape: Shape) -> Stack<Int> {
+  Stack<Int>.new(Surface.cone(shape.bottom, shape.top, shape.height), shape.tolerance)
 }
 
 type Mix = equal | two_sizes | similar | shrinking | growing | wild
@@ -55,19 +84,14 @@ fn tolerance_for(fit: Fit, sizes: [F64]) -> F64 {
 }
 
 // Stacks some sizes, and compares each one from `first` on with the model.
-fn compare_with_model(form: Form, sizes: [F64], fit: Fit, first: Size = 0) {
-  tolerance = tolerance_for(fit, sizes)
-  compare_on(
-    Shape { bottom: form.bottom, top: form.top, height: form.height, tolerance },
-    sizes,
-    first,
-  )
-}
-
 fn compare_on(shape: Shape, sizes: [F64], first: Size = 0) {
-  var stack = Stack<Int>.new(Surface.cone(shape.bottom, shape.top, shape.height), shape.tolerance)
+  var stack = stack_on(shape)
   for radius in sizes[..first] { _ = try_add(edit stack, radius) }
   compare_adding(shape, edit stack, sizes[first..])
+}
+
+fn compare_with_model(form: Form, sizes: [F64], fit: Fit, first: Size = 0) {
+  compare_on(form.shape(tolerance_for(fit, sizes)), sizes, first)
 }
 
 fn compare_adding(shape: Shape, edit stack: Stack<Int>, sizes: [F64]) {
@@ -91,11 +115,11 @@ fn compare_adding(shape: Shape, edit stack: Stack<Int>, sizes: [F64]) {
 
 test "places, parents and counts agree with the model, for every form, mix and tolerance" {
   set_time_limit(120s)
-  compare_with_model(each(Form.all), radii(each(Mix.all), 1, 30), each(Fit.all))
+  compare_with_model(each(modeled_forms), radii(each(Mix.all), 1, 30), each(Fit.all))
 }
 
 test "places, parents and counts agree with the model, for any sizes" (
-  form: Form,
+  form: ModeledForm,
   mix: Mix,
   seed: u32,
   fit: Fit,
@@ -117,13 +141,13 @@ test "they agree for items about as wide as a slender cone" (seed: u32, is_widen
 test "they still agree after hundreds of small items" {
   set_time_limit(120s)
   sizes = radii(each(Mix.equal, :two_sizes, :similar, :wild), 1, 303).map(radius => radius / 6.0)
-  compare_with_model(each(Form.all), sizes, each(Fit.exact, :coarse), first: 300)
+  compare_with_model(each(modeled_forms), sizes, each(Fit.exact, :coarse), first: 300)
 }
 
 // Compares a start with the model, and then some items that are added to it. It returns the stack
 // if the ring fit.
 fn compare_start(shape: Shape, left: Size, right: Size, radius: F64, sizes: [F64]) -> Stack<Int>? {
-  var stack = Stack<Int>.new(Surface.cone(shape.bottom, shape.top, shape.height), shape.tolerance)
+  var stack = stack_on(shape)
   expected = shape.starting_ring(left, right, radius)
   stack.start(left, right, radius, List.filled(left + right, 0)) catch :does_not_fit {
     expect expected is none and stack.pattern.placed.is_empty()
@@ -204,10 +228,10 @@ test "the counts that suit are the largest Fibonacci pair that the model can sta
   set_time_limit(120s)
   var rng = random.new(seed)
   shape = shape_for_ring(edit rng, 2 * Int(size), tolerance_for(fit, [1.0]))
-  stack = Stack<Int>.new(Surface.cone(shape.bottom, shape.top, shape.height), shape.tolerance)
   pairs = [(1, 1), (1, 2), (2, 3), (3, 5), (5, 8), (8, 13), (13, 21), (21, 34)]
   expected = pairs.last_where(((left, right)) => shape.starting_ring(left, right, 1.0) is not none)
-  expect stack.suitable_counts(1.0) == expected.map(((left, right)) => Counts { left, right })
+  expect stack_on(shape).suitable_counts(1.0)
+    == expected.map(((left, right)) => Counts { left, right })
 }
 
 // Trims a stack, or moves its rim to a height that's often near its last item, and compares that
@@ -235,17 +259,15 @@ fn compare_move(shape: Shape, edit stack: Stack<Int>, edit rng: random.Rng) -> S
 }
 
 test "moves of the rim, and the items between them, agree with the model and do no harm" (
-  form: Form,
+  form: ModeledForm,
   mix: Mix,
   seed: u32,
   fit: Fit,
 ) {
   set_time_limit(120s)
   sizes = radii(mix, seed, 30)
-  tolerance = tolerance_for(fit, sizes)
-  var shape = Shape { bottom: form.bottom, top: form.top, height: form.height, tolerance }
-  var stack = Stack<Int>.new(Surface.cone(form.bottom, form.top, form.height), tolerance)
-  var rng = random.new(seed)
+  var shape = form.shape(tolerance_for(fit, sizes))
+  var stack = stack_on(shape), rng = random.new(seed)
   for batch in sizes.chunks(3) {
     shape = compare_move(shape, edit stack, edit rng)
     compare_adding(shape, edit stack, batch)
@@ -255,33 +277,11 @@ test "moves of the rim, and the items between them, agree with the model and do 
 
 // The rest of these look for harm, on shapes and tolerances that are too awkward for the model.
 
-table Edge             | bottom: F64 | top: F64          | height: F64 {
-  cylinder             | 10.0 / tau  | 10.0 / tau        | 60.0
-  nearly_cylinder      | 10.0 / tau  | 10.0 / tau + 1e-3 | 60.0
-  half_circle_from_tip | 0.0         | 6.0               | 108.0.sqrt()
-  half_circle_to_tip   | 6.0         | 0.0               | 108.0.sqrt()
-  sixth_of_a_circle    | 0.0         | 10.0              | 3500.0.sqrt()
-  needle               | 0.0         | 2.0               | 200.0
-  flat_from_center     | 0.0         | 8.0               | 0.0
-  flat_to_center       | 4.0         | 0.0               | 0.0
-  nearly_flat          | 0.0         | 8.0               | 1e-4
-  pinhole              | 1e-9        | 8.0               | 0.0
-}
-
-type Fineness = fine | coarse
-
-fn grow(edge: Edge, mix: Mix, seed: u32, fineness: Fineness, count: Size) -> Stack<Int> {
-  sizes = radii(mix, seed, count)
-  tolerance = if fineness is :fine { 1e-8 } else { (sizes.min() else 1.0) / 10.1 }
-  var stack = Stack<Int>.new(Surface.cone(edge.bottom, edge.top, edge.height), tolerance)
+fn check_for_harm(form: Form, sizes: [F64], fit: Fit) {
+  shape = form.shape(tolerance_for(fit, sizes))
+  var stack = stack_on(shape)
   for radius in sizes { _ = try_add(edit stack, radius) }
-  stack
-}
-
-fn check_for_harm(edge: Edge, mix: Mix, seed: u32, fineness: Fineness) {
-  stack = grow(edge, mix, seed, fineness, 60)
-  tolerance = stack.pattern.tolerance
-  check_stack(Shape { bottom: edge.bottom, top: edge.top, height: edge.height, tolerance }, stack)
+  check_stack(shape, stack)
 }
 
 fn check_stack(shape: Shape, stack: Stack<Int>, ring_size: Size = 0) {
@@ -324,24 +324,23 @@ fn is_blocked(shape: Shape, disks: [Disk], probe: Disk) -> Bool {
 
 test "no disk overlaps or passes up a lower place, on every awkward shape" {
   set_time_limit(120s)
-  check_for_harm(each(Edge.all), each(Mix.all), 1, each(Fineness.all))
+  check_for_harm(each(awkward_forms), radii(each(Mix.all), 1, 60), each(Fit.all))
 }
 
 test "no disk overlaps or passes up a lower place, for any sizes" (
-  edge: Edge,
+  form: AwkwardForm,
   mix: Mix,
   seed: u32,
-  fineness: Fineness,
+  fit: Fit,
 ) {
   set_time_limit(120s)
-  check_for_harm(edge, mix, seed, fineness)
+  check_for_harm(form, radii(mix, seed, 60), fit)
 }
 
 test "nor does one that's added to a starting ring, on every awkward shape that takes one" {
   set_time_limit(120s)
-  (edge, sizes) = (each(Edge.all), radii(each(Mix.all), 1, 30))
-  shape = Shape { bottom: edge.bottom, top: edge.top, height: edge.height, tolerance: 1e-8 }
-  var stack = Stack<Int>.new(Surface.cone(edge.bottom, edge.top, edge.height), shape.tolerance)
+  (shape, sizes) = (each(awkward_forms).shape(1e-8), radii(each(Mix.all), 1, 30))
+  var stack = stack_on(shape)
   counts = stack.suitable_counts(1.0) else return
   stack.start(counts.left, counts.right, 1.0, List.filled(counts.left + counts.right, 0))
   for radius in sizes { _ = try_add(edit stack, radius) }
@@ -349,9 +348,8 @@ test "nor does one that's added to a starting ring, on every awkward shape that 
 }
 
 // A change of units changes all the rounding, so this fails if rounding settles a tie.
-fn compare_units(bottom: F64, top: F64, height: F64, sizes: [F64], unit: F64) {
-  var plain = Stack<Int>.new(Surface.cone(bottom, top, height))
-  var scaled = Stack<Int>.new(Surface.cone(bottom * unit, top * unit, height * unit))
+fn compare_units(form: Form, sizes: [F64], unit: F64) {
+  var plain = Stack<Int>.new(form.surface(1.0)), scaled = Stack<Int>.new(form.surface(unit))
   for radius in sizes {
     (a, b) = (try_add(edit plain, radius), try_add(edit scaled, radius * unit))
     expect (a is none) == (b is none)
@@ -367,18 +365,16 @@ fn compare_units(bottom: F64, top: F64, height: F64, sizes: [F64], unit: F64) {
 }
 
 test "the unit of length doesn't change the arrangement" {
-  (form, mix, unit) = (each(Form.all), each(Mix.equal, :two_sizes), each(25.4, 1e-40, 1e40))
-  compare_units(form.bottom, form.top, form.height, radii(mix, 1, 60), unit)
+  (form, mix, unit) = (each(modeled_forms), each(Mix.equal, :two_sizes), each(25.4, 1e-40, 1e40))
+  compare_units(form, radii(mix, 1, 60), unit)
 }
 
 // Round sizes on these shapes often only just touch, where a small error in a length makes a much
 // larger one in an angle.
 test "nor does it on awkward shapes, for any two round sizes" {
   round = [0.25, 0.5, 0.7, 1.5, 2.0]
-  (edge, a, b) = (each(Edge.all), round[each(0..round.size)], round[each(0..round.size)])
-  for unit in [25.4, 0.1, 3.0] {
-    compare_units(edge.bottom, edge.top, edge.height, [a, b, a, b, b, a, a, b], unit)
-  }
+  (form, a, b) = (each(awkward_forms), round[each(0..round.size)], round[each(0..round.size)])
+  for unit in [25.4, 0.1, 3.0] { compare_units(form, [a, b, a, b, b, a, a, b], unit) }
 }
 
 test "any numbers at all are placed or refused, and never cause a panic" (
@@ -407,9 +403,10 @@ type Beads = List<Tenths> where 1 <= it.size <= 4
 test "gaps of exactly the tolerance do no harm" (around: u8, beads: Beads, is_fine: Bool) {
   radius = (6.0 + F64(around) / 10.0) / tau
   tolerance = if is_fine { 0.05 } else { 0.1 }
-  var stack = Stack<Int>.new(Surface.cylinder(radius, 300.0), tolerance)
+  shape = Shape { bottom: radius, top: radius, height: 300.0, tolerance }
+  var stack = stack_on(shape)
   for index in 0..40 { _ = stack.add(index, F64(beads[index % beads.size]) / 10.0) }
-  check_stack(Shape { bottom: radius, top: radius, height: 300.0, tolerance }, stack)
+  check_stack(shape, stack)
 }
 
 // A row may be too long or too short by this much of the tolerance.
