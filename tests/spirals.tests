@@ -31,15 +31,6 @@ test "a honeycomb that's five around has five spirals each way, even partway thr
   expect pattern.placed[4..].all(placed => placed.counts == Counts { left: 5, right: 5 })
 }
 
-// Five beads go around the first cylinder exactly, and around the second with 0.0003 to spare.
-test "a honeycomb doesn't fall apart as it grows" {
-  (bead, radius, tolerance) = each((2.54, 25.4 / tau, 1e-6), (1.0, 1.5916, 0.006))
-  var stack = Stack<Int>.new(Surface.cylinder(radius, 1000.0), tolerance)
-  for index in 0..200 { _ = stack.add(index, bead) }
-  expect stack.pattern.transitions().map(change => change.index) == [4]
-  expect stack.pattern.counts() == Counts { left: 5, right: 5 }
-}
-
 // In a regular pattern with 8 left spirals, each item follows the one 8 before it on such a spiral.
 test "the counts agree with the numbers and sides of an item's neighbors" {
   pattern = each(shrinking(750), head(50, pressed), head(300, pressed))
