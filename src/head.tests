@@ -1,19 +1,10 @@
 import math { pi }
 import random
-
-fn equal_seeds(
-  count: Size,
-  spacing: F64,
-  angle: F64 = golden_angle,
-  tolerance: F64 = 0.0,
-) -> Head<Int> {
-  var head = Head<Int>.new(spacing, angle, tolerance)
-  for seed in 0..count { _ = head.add(seed, 1.0) }
-  head
-}
+import ../tests/figures { touching_pairs }
+import ../tests/helpers { equal_seeds }
 
 test "equal seeds follow Vogel's formula" {
-  for n, seed in equal_seeds(200, 2.0).pattern.placed {
+  for n, seed in equal_seeds(200, 2.0).placed {
     angle = (137.50776405003785 * F64(n)).to_radians()
     distance = 2.0 * (F64(n) + 0.5).sqrt()
     expect seed.item == n and seed.center.z == 0.0
@@ -30,17 +21,17 @@ test "a larger item takes up a wider ring" {
 }
 
 test "equal seeds that are set apart never touch" {
-  expect equal_seeds(1000, apart).pattern.neighbors.all(neighbors => neighbors.is_empty())
+  expect equal_seeds(1000, apart).neighbors.all(neighbors => neighbors.is_empty())
 }
 
 test "they have spirals at a tolerance that spans their gaps" {
-  loose = equal_seeds(300, apart, tolerance: 0.6).pattern
+  loose = equal_seeds(300, apart, tolerance: 0.6)
   expect loose.counts() == Counts { left: 34, right: 55 } and loose.neighbors[299] == [244, 265]
-  expect loose.neighbors.sum(others => others.size) == 2 * 507
+  expect touching_pairs(loose) == 507
 
-  tight = equal_seeds(300, apart, tolerance: 0.3).pattern
+  tight = equal_seeds(300, apart, tolerance: 0.3)
   expect tight.counts() == Counts { left: 34, right: 0 } and tight.neighbors[299] == [265]
-  expect tight.neighbors.sum(others => others.size) == 2 * 281
+  expect touching_pairs(tight) == 281
 }
 
 test "neighbors are the disks that touch in the plane" (sizes: List<u8>, is_loose: Bool) {
@@ -124,13 +115,13 @@ test "they still do in a large head of mixed sizes" {
 }
 
 test "once a pressed sunflower has three seeds, it always has spirals of both hands" {
-  seeds = equal_seeds(2000, pressed, each(golden_angle, -golden_angle)).pattern.placed
+  seeds = equal_seeds(2000, pressed, each(golden_angle, -golden_angle)).placed
   expect seeds[2..].all(seed => seed.counts.left > 0 and seed.counts.right > 0)
 }
 
 test "a spoke that's only slightly bent is a spiral" {
-  expect equal_seeds(300, pressed, pi / 2.0 + 1e-7).pattern.counts() == Counts { left: 0, right: 4 }
-  expect equal_seeds(300, pressed, pi / 2.0 - 1e-7).pattern.counts() == Counts { left: 4, right: 0 }
+  expect equal_seeds(300, pressed, pi / 2.0 + 1e-7).counts() == Counts { left: 0, right: 4 }
+  expect equal_seeds(300, pressed, pi / 2.0 - 1e-7).counts() == Counts { left: 4, right: 0 }
 }
 
 test "bad numbers are refused" {

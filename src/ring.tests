@@ -1,10 +1,8 @@
+import ../tests/figures { is_at }
+
 // The disks of the ring that fits, at about the default tolerance.
 fn ring_on(surface: Surface, left: Size, right: Size, radius: F64) -> List<Disk>? {
   fitting_ring(surface, 1e-8, Counts { left, right }, radius)?.disks()
-}
-
-fn is_at(disk: Disk, degrees: F64, rise: F64) -> Bool {
-  disk.angle.to_degrees().is_near(degrees, 5e-5) and disk.rise.is_near(rise, 5e-6)
 }
 
 test "a ring climbs from angle 0 on the rim, and swapping its counts mirrors it" {

@@ -1,38 +1,46 @@
 import math { pi, tau }
+import ../tests/figures { is_at }
+import ../tests/helpers { disks_of, stacked }
 
 // A stack on a cylinder that's 10 around.
 fn on_tube(radii: [F64], height: F64 = 100.0, tolerance: F64? = none) -> Stack<Int> {
-  var stack = Stack<Int>.new(Surface.cylinder(10.0 / tau, height), tolerance)
-  for index, radius in radii { _ = stack.add(index, radius) }
-  stack
+  stacked(Surface.cylinder(10.0 / tau, height), radii, tolerance)
 }
 
-fn Stack.is_at(self, index: Size, around: F64, rise: F64) -> Bool {
-  disk = @pattern.placed[index].disk
-  (disk.angle * 10.0 / tau).is_near(around, 1e-9) and disk.rise.is_near(rise, 1e-9)
-}
+// The angle in degrees for some distance around that cylinder.
+fn around(distance: F64) -> F64 { 36.0 * distance }
+
+// The leeway for figures that aren't rounded.
+const exact = 1e-9
 
 test "the first row fills the rim from angle 0, and the next sits in its notches" {
   stack = on_tube([1.0; 7])
-  for index in 0..5 { expect stack.is_at(index, 2.0 * F64(index), 1.0) }
-  expect stack.is_at(5, 1.0, 1.0 + 3.0.sqrt()) and stack.is_at(6, 3.0, 1.0 + 3.0.sqrt())
+  disks = disks_of(stack)
+  for index in 0..5 {
+    expect is_at(disks[index], around(2.0 * F64(index)), 1.0, exact)
+  }
+
+  expect is_at(disks[5], around(1.0), 1.0 + 3.0.sqrt(), exact)
+  expect is_at(disks[6], around(3.0), 1.0 + 3.0.sqrt(), exact)
   expect stack.pattern.neighbors[0] == [1, 4, 5] and stack.pattern.neighbors[6] == [1, 2, 5]
 }
 
 test "a disk takes the widest notch, since that's the lowest" {
   stack = on_tube([1.5; 4])
-  expect stack.is_at(3, 8.0, 1.5 + 5.0.sqrt())
+  expect is_at(disks_of(stack)[3], around(8.0), 1.5 + 5.0.sqrt(), exact)
 }
 
 test "a small disk takes a pocket that's open, but not a hole that's closed" {
   // The only bare rim that's still open is between 6 and 10.
-  expect on_tube([1.5, 1.5, 1.5, 0.1]).is_at(3, 6.0 + 0.6.sqrt(), 0.1)
+  stack = on_tube([1.5, 1.5, 1.5, 0.1])
+  expect is_at(disks_of(stack)[3], around(6.0 + 0.6.sqrt()), 0.1, exact)
   expect on_tube([1.5, 1.5, 1.5, 1.5, 0.1]).pattern.placed[4].disk.rise > 1.5
 }
 
 test "a disk as wide as the cylinder sits on the one below" {
   stack = on_tube([5.0; 3])
-  expect stack.is_at(1, 5.0, 5.0 + 75.0.sqrt()) and stack.pattern.neighbors[1] == [0, 2]
+  expect is_at(disks_of(stack)[1], around(5.0), 5.0 + 75.0.sqrt(), exact)
+  expect stack.pattern.neighbors[1] == [0, 2]
 }
 
 test "a row that's too long by less than the tolerance still fits" {
@@ -42,8 +50,9 @@ test "a row that's too long by less than the tolerance still fits" {
 
 test "a notch that's higher by less than the tolerance wins if its angle is smaller" {
   // The row of four ends 0.08 short, which makes its last notch 0.024 lower than the others.
-  expect on_tube([1.24; 5], tolerance: 0.025).is_at(4, 1.24, 1.24 + 1.24 * 3.0.sqrt())
-  expect on_tube([1.24; 5], tolerance: 0.023).is_at(4, 8.72, 1.24 + 4.512.sqrt())
+  (tied, untied) = (on_tube([1.24; 5], tolerance: 0.025), on_tube([1.24; 5], tolerance: 0.023))
+  expect is_at(disks_of(tied)[4], around(1.24), 1.24 + 1.24 * 3.0.sqrt(), exact)
+  expect is_at(disks_of(untied)[4], around(8.72), 1.24 + 4.512.sqrt(), exact)
 }
 
 test "a row that's too short by less than the tolerance goes all the way around" {
@@ -79,12 +88,9 @@ test "two disks that meet at a flat surface's center are opposite, and their not
 }
 
 test "two disks that meet at the center of a flat disk close off both sides" {
-  var stack = Stack<Int>.new(Surface.cone(10.0, 0.0, 0.0))
-  for index in 0..2 {
-    disk = stack.pattern.placed[stack.add(index, 5.0)].disk
-    expect disk.angle.is_near(F64(index) * pi, 1e-12) and disk.rise == 5.0
-  }
-
+  var stack = stacked(Surface.cone(10.0, 0.0, 0.0), [5.0, 5.0])
+  disks = disks_of(stack)
+  expect is_at(disks[0], 0.0, 5.0, 1e-13) and is_at(disks[1], 180.0, 5.0, 1e-13)
   expect stack.add(2, 1.0) fails :no_room
 }
 

@@ -1,6 +1,7 @@
 // Times large charts and a head whose items are added largest first, and checks where they go.
 
 import sunflower { Counts, Head, Pattern, Stack, Surface }
+import ../tests/figures { is_at, touching_pairs }
 
 // Each run may take 10 seconds on a machine where 20,000 equal items take 1.6, and longer in
 // proportion on one that's slower or busy.
@@ -24,28 +25,21 @@ fn chart(radii: [F64], limit: Duration) -> Pattern<Int>? {
   stack.pattern
 }
 
-fn is_at(pattern: Pattern<Int>, item: Size, degrees: F64, rise: F64) -> Bool {
-  disk = pattern.placed[item].disk
-  disk.angle.to_degrees().is_near(degrees, 5e-5) and disk.rise.is_near(rise, 5e-6)
-}
-
 fn rests_on(pattern: Pattern<Int>, item: Size) -> List<Size> {
   pattern.neighbors[item].filter(other => other < item)
 }
 
-fn contacts(pattern: Pattern<Int>) -> Int { pattern.neighbors.sum(others => others.size) / 2 }
-
 fn ranked_chart_is_right(limit: Duration) -> Bool? {
   pattern = try chart(ranked(4000), limit)
-  is_at(pattern, 3999, 260.4880, 1069.50253)
+  is_at(pattern.placed[3999].disk, 260.4880, 1069.50253)
     and pattern.neighbors[3999] == [164, 3224]
     and pattern.counts() == Counts { left: 1911, right: 1920 }
-    and contacts(pattern) == 7997
+    and touching_pairs(pattern) == 7997
 }
 
 fn chart_after_one_large_item_is_right(limit: Duration) -> Bool? {
   pattern = try chart([100.0] + List.filled(20_000, 1.0), limit)
-  is_at(pattern, 19_000, 172.5500, 178.30644)
+  is_at(pattern.placed[19_000].disk, 172.5500, 178.30644)
     and rests_on(pattern, 19_000) == [18_595, 18_618]
     and pattern.placed[19_000].counts == Counts { left: 326, right: 324 }
     and rests_on(pattern, 19_198) == [18_694, 18_932]
@@ -59,9 +53,9 @@ fn ranked_head_is_right(limit: Duration) -> Bool? {
     if Clock.monotonic() - start > limit { return none }
   }
 
-  is_at(head.pattern, 99_999, 78.8972, 1218.41864)
+  is_at(head.pattern.placed[99_999].disk, 78.8972, 1218.41864)
     and head.pattern.neighbors[99_999] == [498, 24_974]
-    and contacts(head.pattern) == 271_617
+    and touching_pairs(head.pattern) == 271_617
 }
 
 fn passes(name: Str, is_right: Bool?) -> Bool {

@@ -6,7 +6,9 @@ import ../sunflower { Counts, Stack }
 import ./checks { check_stack }
 import ./helpers { disks_of, stack_on, try_add }
 import ./model { Shape }
-import ./samples { Fit, Form, Mix, ModeledForm, modeled_forms, radii, tolerance_for }
+import ./samples {
+  Fit, Form, Mix, ModeledForm, modeled_forms, radii, right_count_for, tolerance_for,
+}
 
 // Stacks some sizes, and compares each one from `first` on with the model.
 fn compare_on(shape: Shape, sizes: [F64], first: Size = 0) {
@@ -113,8 +115,7 @@ test "a start, and the items after it, agree with the model and do no harm" (
 ) {
   set_time_limit(120s)
   var rng = random.new(seed)
-  least = Int(left).ceil_div(2)
-  right = least + rng.below(2 * Int(left) - least + 1)
+  right = right_count_for(left, edit rng)
   sizes = radii(mix, seed, 12)
   for _ in 0..3 {
     shape = shape_for_ring(edit rng, left + right, tolerance_for(fit, sizes + [1.0]))
@@ -128,8 +129,7 @@ test "a start, and the items after it, agree with the model and do no harm" (
 test "on a started band, no item is left where it could roll lower" (left: Count, seed: u32) {
   set_time_limit(120s)
   var rng = random.new(seed)
-  least = Int(left).ceil_div(2)
-  right = least + rng.below(2 * Int(left) - least + 1)
+  right = right_count_for(left, edit rng)
   (l, r) = (F64(left), F64(right))
   for _ in 0..10 {
     radius = (l * l + r * r + (2.0 * rng.float() - 1.0) * l * r).sqrt() / pi

@@ -2,13 +2,13 @@
 
 import math { tau }
 import ../sunflower { Counts, Stack, Surface }
+import ./helpers { stacked }
 import ./samples { Tenths }
 
 // Five beads go around the first cylinder exactly, and around the second with 0.0003 to spare.
 test "a honeycomb doesn't fall apart as it grows" {
   (bead, radius, tolerance) = each((2.54, 25.4 / tau, 1e-6), (1.0, 1.5916, 0.006))
-  var stack = Stack<Int>.new(Surface.cylinder(radius, 1000.0), tolerance)
-  for index in 0..200 { _ = stack.add(index, bead) }
+  stack = stacked(Surface.cylinder(radius, 1000.0), [bead; 200], tolerance)
   expect stack.pattern.transitions().map(change => change.index) == [4]
   expect stack.pattern.counts() == Counts { left: 5, right: 5 }
 }

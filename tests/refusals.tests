@@ -1,7 +1,7 @@
 // What a refusal holds, and what it says.
 
 import ../sunflower { BadTolerance, Head, Stack, Surface, pressed }
-import ./starting { band, numbers }
+import ./helpers { band, numbers }
 
 // The text of a call's failure, or none if it succeeds.
 fn refusal<E: Shown>(call: fn() fails E) -> Text? {

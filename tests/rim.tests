@@ -1,16 +1,11 @@
 import math { tau }
 import ../sunflower { Counts, Stack, Surface, Zone }
-import ./starting { band, fill, is_at, numbers, started }
+import ./figures { is_at }
+import ./helpers { band, disks_of, fill, numbers, stacked, started }
 
 fn band_of(count: Size) -> Stack<Int> {
   var stack = started(band(60.0), 8, 13, 2.0)
   for item in 21..count { _ = stack.add(item, 2.0) }
-  stack
-}
-
-fn stacked(surface: Surface, radii: [F64], tolerance: F64? = none) -> Stack<Int> {
-  var stack = Stack<Int>.new(surface, tolerance)
-  for item, radius in radii { _ = stack.add(item, radius) }
   stack
 }
 
@@ -32,7 +27,7 @@ test "a full band that's raised carries on like one that was made that tall" {
   fill(edit stack, 2.0)
   fill(edit tall, 2.0)
   counts = Counts { left: 8, right: 13 }
-  expect is_at(stack, 63, 339.5603, 18.00778) and stack.pattern.placed.size == 103
+  expect is_at(disks_of(stack)[63], 339.5603, 18.00778) and stack.pattern.placed.size == 103
   expect stack.pattern.zones() == [Zone { first: 20, last: 102, counts }]
   expect has_same_items(stack, tall)
 }
@@ -164,7 +159,7 @@ test "a trimmed band has no room, until it's raised again" {
 
   stack.move_rim(20.0)
   expect stack.add(40, 2.0) == 40
-  expect is_at(stack, 40, 261.3081, 12.16367)
+  expect is_at(disks_of(stack)[40], 261.3081, 12.16367)
 }
 
 test "a cone's top radius follows its rim, and its tolerance doesn't" {
@@ -177,7 +172,7 @@ test "a cone's top radius follows its rim, and its tolerance doesn't" {
   expect has_rim(stack, 150.0, 22.0)
   expect stack.pattern.tolerance == tolerance and tolerance.is_near(1.1e-8, 1e-20)
   expect stack.add(50, 1.0) == 50
-  expect is_at(stack, 50, 194.6704, 20.37851)
+  expect is_at(disks_of(stack)[50], 194.6704, 20.37851)
 }
 
 test "an empty stack can't be trimmed" {

@@ -1,4 +1,4 @@
-// The surfaces, sizes and tolerances that generated tests choose from.
+// The surfaces, sizes, tolerances and counts that generated tests choose from.
 
 import math { tau }
 import random
@@ -69,3 +69,9 @@ pub fn tolerance_for(fit: Fit, sizes: [F64]) -> F64 {
 
 // A bead's radius, in tenths.
 pub type Tenths = u8 where 10 <= it <= 30
+
+// Any right count that a start allows with some left one.
+pub fn right_count_for(left: Size, edit rng: random.Rng) -> Size {
+  least = left.ceil_div(2)
+  least + rng.below(2 * left - least + 1)
+}

@@ -1,23 +1,12 @@
 import math { pi, tau }
 import ../sunflower {
-  Counts, Hand, Head, Pattern, Stack, Surface, Transition, Zone, apart, golden_angle, pressed,
+  Counts, Hand, Pattern, Stack, Surface, Transition, Zone, apart, golden_angle, pressed,
 }
-import ./starting { fill }
-
-fn stacked(surface: Surface, count: Size, radius_of: fn(Int) -> F64) -> Pattern<Int> {
-  var stack = Stack<Int>.new(surface)
-  for index in 0..count { _ = stack.add(index, radius_of(index)) }
-  stack.pattern
-}
+import ./helpers { equal_seeds, fill, stacked }
 
 fn shrinking(count: Size) -> Pattern<Int> {
-  stacked(Surface.cylinder(1.0, 1000.0), count, index => 2.0 * 0.997.powi(index))
-}
-
-fn head(count: Size, spacing: F64, angle: F64 = golden_angle) -> Pattern<Int> {
-  var seeds = Head<Int>.new(spacing, angle)
-  for index in 0..count { _ = seeds.add(index, 1.0) }
-  seeds.pattern
+  radii = List.filled_by(count, index => 2.0 * 0.997.powi(index))
+  stacked(Surface.cylinder(1.0, 1000.0), radii).pattern
 }
 
 test "there are no spirals until the contacts go all the way around" {
@@ -27,13 +16,13 @@ test "there are no spirals until the contacts go all the way around" {
 }
 
 test "a honeycomb that's five around has five spirals each way, even partway through a row" {
-  pattern = stacked(Surface.cylinder(10.0 / tau, 1000.0), 300, _ => 1.0)
+  pattern = stacked(Surface.cylinder(10.0 / tau, 1000.0), [1.0; 300]).pattern
   expect pattern.placed[4..].all(placed => placed.counts == Counts { left: 5, right: 5 })
 }
 
 // In a regular pattern with 8 left spirals, each item follows the one 8 before it on such a spiral.
 test "the counts agree with the numbers and sides of an item's neighbors" {
-  pattern = each(shrinking(750), head(50, pressed), head(300, pressed))
+  pattern = each(shrinking(750), equal_seeds(50, pressed), equal_seeds(300, pressed))
   last = pattern.placed.size - 1
   counts = pattern.counts()
   expect counts.left >= 8 and counts.right >= 8
@@ -45,8 +34,8 @@ test "the counts agree with the numbers and sides of an item's neighbors" {
 }
 
 test "a head at the golden angle has Fibonacci counts, and its mirror image swaps them" {
-  expect head(300, pressed).counts() == Counts { left: 34, right: 55 }
-  expect head(300, pressed, -golden_angle).counts() == Counts { left: 55, right: 34 }
+  expect equal_seeds(300, pressed).counts() == Counts { left: 34, right: 55 }
+  expect equal_seeds(300, pressed, -golden_angle).counts() == Counts { left: 55, right: 34 }
 }
 
 // Each transition's item, and the left and right counts after it.
@@ -55,7 +44,7 @@ fn changes(pattern: Pattern<Int>) -> List<(Int, Int, Int)> {
 }
 
 test "the classic sunflower keeps both hands while a few seeds lack a contact" {
-  pattern = head(100, pressed)
+  pattern = equal_seeds(100, pressed)
   expect changes(pattern) == [
     (1, 0, 1),
     (2, 2, 1),
@@ -67,24 +56,24 @@ test "the classic sunflower keeps both hands while a few seeds lack a contact" {
     (91, 34, 21),
   ]
   expect pattern.placed[37].parents.right is none and pattern.placed[38].parents.right is none
-  expect head(each(38, 39), pressed).counts() == Counts { left: 13, right: 8 }
-  expect changes(head(100, apart)).is_empty()
+  expect equal_seeds(each(38, 39), pressed).counts() == Counts { left: 13, right: 8 }
+  expect changes(equal_seeds(100, apart)).is_empty()
 }
 
 test "a head at 137.5 degrees loses a hand once each of its spirals has missed a contact" {
-  pattern = head(700, pressed, 137.5.to_radians())
+  pattern = equal_seeds(700, pressed, 137.5.to_radians())
   expect pattern.placed[..648].find_last_where(placed => placed.parents.left is not none) == 524
   expect changes(pattern).last_items(3) == [(226, 34, 55), (559, 0, 55), (648, 89, 55)]
 }
 
 test "a head at the Lucas angle has Lucas counts" {
-  counts = head(300, pressed, tau / (3.0 + (5.0.sqrt() - 1.0) / 2.0)).counts()
+  counts = equal_seeds(300, pressed, tau / (3.0 + (5.0.sqrt() - 1.0) / 2.0)).counts()
   expect [counts.left, counts.right].sorted() == [29, 47]
 }
 
 test "a head has no spirals where nothing touches, or where it only has straight spokes" {
-  expect head(300, apart).counts() == Counts { left: 0, right: 0 }
-  spokes = head(300, pressed, pi / 2.0)
+  expect equal_seeds(300, apart).counts() == Counts { left: 0, right: 0 }
+  spokes = equal_seeds(300, pressed, pi / 2.0)
   expect spokes.neighbors[299].has(295) and spokes.counts() == Counts { left: 0, right: 0 }
 }
 
@@ -100,12 +89,13 @@ test "slowly shrinking disks climb through the Fibonacci numbers" {
 }
 
 test "so do equal disks, from the tip of a cone" {
-  pattern = stacked(Surface.cone(0.0, 30.0, 400.0), 1500, _ => 1.0)
+  pattern = stacked(Surface.cone(0.0, 30.0, 400.0), [1.0; 1500]).pattern
   expect families(pattern).last_items(5) == [(3, 5), (5, 8), (8, 13), (13, 21), (21, 34)]
 }
 
 test "so does a head" {
-  expect families(head(800, pressed)).last_items(4) == [(13, 21), (21, 34), (34, 55), (55, 89)]
+  expect families(equal_seeds(800, pressed)).last_items(4)
+    == [(13, 21), (21, 34), (34, 55), (55, 89)]
 }
 
 fn filled_from_tip(top_radius: F64) -> Pattern<Int> {
@@ -132,13 +122,13 @@ test "a stack gains its spirals one at a time" {
 }
 
 test "the first item is a transition if it reaches all the way around" {
-  changes = stacked(Surface.cylinder(10.0 / tau, 1000.0), 1, _ => 5.0).transitions()
+  changes = stacked(Surface.cylinder(10.0 / tau, 1000.0), [5.0]).pattern.transitions()
   (before, after) = (Counts { left: 0, right: 0 }, Counts { left: 1, right: 1 })
   expect changes == [Transition { index: 0, rise: 5.0, before, after }]
 }
 
 test "replaying the transitions gives every item's counts" {
-  pattern = each(shrinking(0), shrinking(1), shrinking(400), head(400, pressed))
+  pattern = each(shrinking(0), shrinking(1), shrinking(400), equal_seeds(400, pressed))
   transitions = pattern.transitions()
   var counts = Counts { left: 0, right: 0 }, next = 0
   for index, placed in pattern.placed {
@@ -167,8 +157,8 @@ test "a zone runs from one transition to the next" {
 test "as many spirals cross a settled zone as were counted, and each is a chain of contacts" {
   pattern = each(
     shrinking(750),
-    head(300, pressed),
-    stacked(Surface.cylinder(10.0 / tau, 1000.0), 60, _ => 1.0),
+    equal_seeds(300, pressed),
+    stacked(Surface.cylinder(10.0 / tau, 1000.0), [1.0; 60]).pattern,
   )
   counts = pattern.counts()
   cut = pattern.placed.size - counts.left - counts.right
@@ -191,20 +181,20 @@ test "as many spirals cross a settled zone as were counted, and each is a chain 
 }
 
 test "where a spiral forks, the item at the fork also starts the new branch" {
-  pattern = head(12, pressed)
+  pattern = equal_seeds(12, pressed)
   expect pattern.spirals(:left) == [[0, 2, 7], [0, 5, 10], [1, 6, 11], [3, 8], [4, 9]]
   expect pattern.spirals(:right) == [[0, 1, 4], [0, 3, 6], [2, 5], [1, 9], [2, 10], [3, 11]]
 }
 
 test "the spirals of a honeycomb skip its level contacts" {
-  pattern = stacked(Surface.cylinder(10.0 / tau, 1000.0), 15, _ => 1.0)
+  pattern = stacked(Surface.cylinder(10.0 / tau, 1000.0), [1.0; 15]).pattern
   expect pattern.spirals(:right)[0] == [0, 5, 11] and pattern.spirals(:left)[0] == [1, 5, 10]
 }
 
 // The last disk is wedged between both sides of the largest, which is level with it.
 test "a contact that's straight below is on neither spiral" {
   sizes = each([1.0, 1.0, 1.0, 4.0, 2.0], [1.0, 4.0, 1.0, 1.0, 2.0])
-  pattern = stacked(Surface.cylinder(12.0 / tau, 100.0), 5, index => sizes[index])
+  pattern = stacked(Surface.cylinder(12.0 / tau, 100.0), sizes).pattern
   last = pattern.placed[4]
   expect pattern.neighbors[4].size == 2
   expect pattern.neighbors[4].any(
@@ -215,5 +205,5 @@ test "a contact that's straight below is on neither spiral" {
 }
 
 test "one contact near a head's center isn't a family" {
-  expect head(400, pressed).zones().map(zone => zone.counts.left) == [13, 34, 34]
+  expect equal_seeds(400, pressed).zones().map(zone => zone.counts.left) == [13, 34, 34]
 }

@@ -1,40 +1,17 @@
 import math { tau }
 import random
 import ../sunflower { Counts, Parents, Stack, Surface, Transition, Zone }
+import ./figures { is_at }
+import ./helpers { band, disks_of, fill, numbers, started }
+import ./samples { right_count_for }
 
 const no_spirals = Counts { left: 0, right: 0 }
-
-pub fn band(height: F64 = 60.0) -> Surface { Surface.cylinder(10.0, height) }
-pub fn numbers(count: Size) -> List<Int> { List.filled_by(count, index => index) }
-
-pub fn started(
-  surface: Surface,
-  left: Size,
-  right: Size,
-  radius: F64,
-  tolerance: F64? = none,
-) -> Stack<Int> {
-  var stack = Stack<Int>.new(surface, tolerance)
-  stack.start(left, right, radius, numbers(left + right))
-  stack
-}
-
-pub fn fill(edit stack: Stack<Int>, radius: F64) {
-  loop {
-    _ = stack.add(stack.pattern.placed.size, radius) catch :no_room { break }
-  }
-}
-
-pub fn is_at(stack: Stack<Int>, index: Size, degrees: F64, rise: F64) -> Bool {
-  disk = stack.pattern.placed[index].disk
-  disk.angle.to_degrees().is_near(degrees, 5e-5) and disk.rise.is_near(rise, 5e-6)
-}
 
 test "a ring's items are ordinary ones, and its last makes the first transition" {
   stack = started(band(), 8, 13, 2.0)
   pattern = stack.pattern
   expect pattern.placed.map(placed => placed.item) == numbers(21)
-  expect is_at(stack, 0, 0.0, 2.0) and is_at(stack, 20, 130.6541, 7.08183)
+  expect is_at(disks_of(stack)[0], 0.0, 2.0) and is_at(disks_of(stack)[20], 130.6541, 7.08183)
   expect pattern.neighbors[0] == [8, 13]
   expect pattern.placed[20].parents == Parents { left: 12, right: 7 }
   expect pattern.placed[..20].all(placed => placed.counts == no_spirals)
@@ -52,7 +29,7 @@ test "a started band keeps its counts until it's full" {
   var stack = started(band(), 8, 13, 2.0)
   fill(edit stack, 2.0)
   pattern = stack.pattern
-  expect is_at(stack, 21, 353.1868, 7.33593) and pattern.neighbors[21][..2] == [8, 13]
+  expect is_at(disks_of(stack)[21], 353.1868, 7.33593) and pattern.neighbors[21][..2] == [8, 13]
   expect pattern.placed.size == 221 and pattern.transitions().size == 1
   expect pattern.zones() == [Zone { first: 20, last: 220, counts: Counts { left: 8, right: 13 } }]
   expect pattern.spirals(:left).size == 8 and pattern.spirals(:right).size == 13
@@ -63,7 +40,7 @@ test "a band keeps its counts where a perch is tied with a notch" {
   var stack = started(Surface.cylinder(19.0, 100.0), 21, 34, 2.0, 0.01)
   fill(edit stack, 2.0)
   pattern = stack.pattern
-  expect is_at(stack, 55, 352.1473, 8.40669)
+  expect is_at(disks_of(stack)[55], 352.1473, 8.40669)
   expect pattern.placed[55].parents == Parents { left: 34, right: 21 }
   expect pattern.placed.size == 825
   expect pattern.zones() == [Zone { first: 54, last: 824, counts: Counts { left: 21, right: 34 } }]
@@ -75,7 +52,7 @@ test "so does a band of smaller items" {
   var stack = started(Surface.cylinder(25.0, 100.0), 55, 89, 1.0, 0.01)
   fill(edit stack, 1.0)
   counts = Counts { left: 55, right: 89 }
-  expect is_at(stack, 144, 357.0474, 4.20066) and stack.pattern.placed.size == 4410
+  expect is_at(disks_of(stack)[144], 357.0474, 4.20066) and stack.pattern.placed.size == 4410
   expect stack.pattern.zones() == [Zone { first: 143, last: 4409, counts }]
 }
 
@@ -89,7 +66,7 @@ test "with no start, the band is still a honeycomb" {
 test "a small item doesn't go under the ring" {
   var stack = started(band(), 8, 13, 2.0)
   expect stack.add(21, 0.5) == 21
-  expect is_at(stack, 21, 354.4983, 4.30824) and stack.pattern.neighbors[21] == [0, 8]
+  expect is_at(disks_of(stack)[21], 354.4983, 4.30824) and stack.pattern.neighbors[21] == [0, 8]
   expect stack.pattern.counts() == Counts { left: 9, right: 13 }
 }
 
@@ -99,8 +76,9 @@ test "a flat ring that's started takes mixed sizes, and can be trimmed" {
 
   var stack = started(flat, 13, 21, 1.0)
   for radius in [1.0, 2.0, 0.5] { _ = stack.add(0, radius) }
-  expect is_at(stack, 34, 354.6611, 3.66314) and is_at(stack, 35, 131.1699, 4.97961)
-  expect is_at(stack, 36, 270.4664, 2.87131) and stack.pattern.neighbors[36] == [15, 23]
+  expect is_at(disks_of(stack)[34], 354.6611, 3.66314)
+    and is_at(disks_of(stack)[35], 131.1699, 4.97961)
+  expect is_at(disks_of(stack)[36], 270.4664, 2.87131) and stack.pattern.neighbors[36] == [15, 23]
   expect stack.pattern.placed[36].parents == Parents { left: none, right: 15 }
   expect stack.pattern.counts() == Counts { left: 14, right: 20 }
 
@@ -216,8 +194,7 @@ type Count = u8 where 1 <= it <= 30
 test "it does for any counts and any size" (left: Count, seed: u32) {
   set_time_limit(120s)
   var rng = random.new(seed)
-  least = Int(left).ceil_div(2)
-  right = least + rng.below(2 * Int(left) - least + 1)
+  right = right_count_for(left, edit rng)
   check_counts_are_kept(left, right, 0.1 + rng.float(), rng.float(), 12.0)
 }
 
