@@ -2,6 +2,7 @@
 // README says. Each run is compared with one of equal items, so a slow machine doesn't matter.
 
 import sunflower { Head, Stack, Surface }
+import ./timing { time_of }
 
 // How many times as long as the equal items a run may take.
 const leeway = 10
@@ -18,17 +19,6 @@ fn radius_of(sizes: Sizes, item: Size, count: Size) -> F64 {
     :one_large => if item == 0 { 1000.0 } else { 1.0 }
     :some_large => if item < 10 { 300.0 } else { 0.1 }
   }
-}
-
-// How long it takes to add some items. It gives up once that's over the limit.
-fn time_of<E>(count: Size, limit: Duration, add: fn(Size) fails E) -> Duration {
-  start = Clock.monotonic()
-  for item in 0..count {
-    add(item)
-    if Clock.monotonic() - start > limit { break }
-  }
-
-  Clock.monotonic() - start
 }
 
 table Form  | bottom: F64 | top: F64 | height: F64 {
