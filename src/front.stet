@@ -177,7 +177,7 @@ internal fn Front.parents(self, disk: Disk) -> Parents {
   claim every hand: Hand {
     if result.on(hand) is some(parent) {
       any position in @contacts(disk) {
-        aside = @right_of(disk, position)
+        aside = @right_of(@disk_at(position), disk)
         @item_at(position) == parent
           and if hand is :left { aside > @tolerance } else { aside < -@tolerance }
       }
@@ -187,7 +187,7 @@ internal fn Front.parents(self, disk: Disk) -> Parents {
   // A lower contact that's that far to either side means that there's a parent on that side.
   claim every position in @contacts(disk) {
     if @disk_at(position).rise < disk.rise - @tolerance {
-      aside = @right_of(disk, position)
+      aside = @right_of(@disk_at(position), disk)
       (result.right is not none or not (aside < -@tolerance))
         and (result.left is not none or not (aside > @tolerance))
     }
@@ -195,17 +195,39 @@ internal fn Front.parents(self, disk: Disk) -> Parents {
 
   lower = @contacts(disk).filter(position => @disk_at(position).rise < disk.rise - @tolerance)
 
-  on_left = lower.filter(position => @right_of(disk, position) < -@tolerance)
-  on_right = lower.filter(position => @right_of(disk, position) > @tolerance)
+  on_left = lower.filter(position => @lies_left_of(@disk_at(position), disk))
+  on_right = lower.filter(position => @lies_right_of(@disk_at(position), disk))
+  (leftmost, rightmost) = (on_left.min(), on_right.max())
+
+  // These spare the prover a long search for the contact that each parent comes from.
+  prove if leftmost is some(position) {
+    @contacts(disk).has(position) and @lies_left_of(@disk_at(position), disk)
+  }
+
+  prove if rightmost is some(position) {
+    @contacts(disk).has(position) and @lies_right_of(@disk_at(position), disk)
+  }
+
   Parents {
-    left: on_right.max().map(position => @item_at(position)),
-    right: on_left.min().map(position => @item_at(position)),
+    left: rightmost.map(position => @item_at(position)),
+    right: leftmost.map(position => @item_at(position)),
   }
 }
 
-// How far the disk at a position is to the right of another, measured around the surface.
-fn Front.right_of(self, disk: Disk, position: Int) -> F64 {
-  (@disk_at(position).angle - disk.angle) * @surface.radius_at(disk.rise)
+// Whether one disk is off to a side of another. One that's straight below or above, to within the
+// tolerance, is on neither side.
+internal fn Front.lies_left_of(self, other: Disk, disk: Disk) -> Bool {
+  @right_of(other, disk) < -@tolerance
+}
+
+internal fn Front.lies_right_of(self, other: Disk, disk: Disk) -> Bool {
+  @right_of(other, disk) > @tolerance
+}
+
+// How far one disk is to the right of another, measured around the surface at the second one's
+// rise.
+fn Front.right_of(self, other: Disk, disk: Disk) -> F64 {
+  (other.angle - disk.angle) * @surface.radius_at(disk.rise)
 }
 
 // Adds a disk that rests on the front, in place of all that lies between its outermost supports.

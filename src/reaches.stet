@@ -51,8 +51,43 @@ internal fn Reaches.after(self, position: Int, angle: F64) -> Int? {
 }
 
 // The last position before one whose reach ends to the right of an angle.
-internal fn Reaches.before(self, position: Int, angle: F64) -> Int? {
+fn Reaches.before(self, position: Int, angle: F64) -> Int? {
   @mirror(try first_left_of(@back, @mirror(position) + 1, -angle))
+}
+
+// Walks both ways by turns from a position, and meets every one whose reach has an angle in it.
+internal fn Reaches.outward_from(self, start: Int, angle: F64) -> Walk {
+  Walk { reaches: self, angle, onward: start, back: start + 1 }
+}
+
+// Each way has the position that it has got to, or none once it has ended.
+internal type Walk {
+  reaches: read Reaches,
+  angle: F64,
+  onward: Int?,
+  back: Int?,
+  is_onward_turn: Bool = false,
+}
+
+pub Walk is Iterator {
+  fn next(edit self) -> Int? {
+    @is_onward_turn = not @is_onward_turn
+    if @is_onward_turn {
+      @step_onward() else @step_back()
+    } else {
+      @step_back() else @step_onward()
+    }
+  }
+}
+
+fn Walk.step_onward(edit self) -> Int? {
+  @onward = @reaches.after(try @onward, @angle)
+  @onward
+}
+
+fn Walk.step_back(edit self) -> Int? {
+  @back = @reaches.before(try @back, @angle)
+  @back
 }
 
 fn Reaches.mirror(self, position: Int) -> Int { @back.size - 1 - position }

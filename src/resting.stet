@@ -12,13 +12,21 @@ import ./surface { Disk, Offset, Surface }
 // A disk of the front, and the ways that the front goes from it.
 type Anchor { position: Int, disk: Disk, back: Offset, forward: Offset }
 
-// A free place, and the numbers of the two items that it rests against, with the newer first. It's
-// held if it touches the floor, or a disk on each side. From any other place, a disk could roll
-// lower.
-type Place { disk: Disk, supports: (Int, Int), is_held: Bool }
+// A free place, the two things that it rests against, and whether it's held there.
+type Place { disk: Disk, supports: Supports, is_held: Bool }
 
-// As a support, the floor is older than any item.
-const the_floor = -1
+// The numbers of two items that a place rests against, in which older pairs compare as less. The
+// floor counts as an item that's older than any other.
+type Supports { newer: Int, older: Int }
+
+Supports is Ordered
+
+const floor_alone = Supports { newer: -1, older: -1 }
+fn floor_and(item: Size) -> Supports { Supports { ..floor_alone, newer: item } }
+fn pair_of(a: Size, b: Size) -> Supports { Supports { newer: max(a, b), older: min(a, b) } }
+
+// The sides on which a place touches a disk.
+type Sides { left: Bool = false, right: Bool = false }
 
 type Search {
   surface: Surface,
@@ -119,7 +127,7 @@ fn Search.try_empty_floor(edit self) {
   }
 
   place = Disk { angle: 0.0, rise: @floor, radius: @radius }
-  if @surface.holds(place, @slack) { @keep(place, the_floor, the_floor, is_held: true) }
+  if @surface.holds(place, @slack) { @keep(place, floor_alone, is_held: true) }
 }
 
 // Tries the floor on both sides of the anchor.
@@ -128,7 +136,7 @@ fn Search.try_floor(edit self, anchor: Anchor) {
   for angle in [anchor.disk.angle + sweep, anchor.disk.angle - sweep] {
     place = Disk { angle, rise: @floor, radius: @radius }
     if anchor.faces(@surface.heading(anchor.disk, place)) {
-      @keep_if_free(place, anchor.position, @front.item_at(anchor.position), the_floor)
+      @try_place(place, floor_and(@front.item_at(anchor.position)), beside: anchor.position)
     }
   }
 }
@@ -158,8 +166,10 @@ fn Search.try_pair(edit self, anchor: Anchor, position: Int) {
     // Near a tip, the unrolled sheet can show a contact that the cone doesn't have.
     place = Disk { angle: @surface.angle_after(anchor.disk, step), rise, radius: @radius }
     if @surface.gap_across(place, other, other.angle - place.angle) <= @slack {
+      // A small disk's neighbors are all near the place, while a large one's may be far from it.
       smaller = if other.radius < anchor.disk.radius { position } else { anchor.position }
-      @keep_if_free(place, smaller, @front.item_at(anchor.position), @front.item_at(position))
+      supports = pair_of(@front.item_at(anchor.position), @front.item_at(position))
+      @try_place(place, supports, beside: smaller)
     }
   }
 }
@@ -199,37 +209,39 @@ fn Anchor.faces(self, step: Offset) -> Bool {
 // This is positive if `b` points counterclockwise from `a`.
 fn cross(a: Offset, b: Offset) -> F64 { a.right * b.up - a.up * b.right }
 
-// The search for disks in the way works outward from `beside`, which is the position of the
-// smaller support. Its neighbors are the likeliest, while a large one's may be far from the place.
-fn Search.keep_if_free(edit self, place: Disk, beside: Int, support: Int, other_support: Int) {
+// Keeps a place if it's free. `beside` is a position on the front that's close to it, which only
+// affects the speed.
+fn Search.try_place(edit self, place: Disk, supports: Supports, beside: Int) {
   if not @surface.holds(place, @slack) { return }
 
-  var touches_left = false, touches_right = false
-  var onward = @reaches.after(beside, place.angle), back = @reaches.before(beside + 1, place.angle)
-  while onward is not none or back is not none {
-    for next in [onward, back] {
-      disk = @front.disk_at(next else continue)
-      gap = @surface.gap_across(disk, place, place.angle - disk.angle)
-      if gap < -@slack { return }
-      if gap <= @tolerance {
-        // As with parents, a contact that's straight below or above is on neither side.
-        aside = (disk.angle - place.angle) * @surface.radius_at(place.rise)
-        if aside < -@tolerance { touches_left = true }
-        if aside > @tolerance { touches_right = true }
-      }
-    }
-
-    if onward is some(position) { onward = @reaches.after(position, place.angle) }
-    if back is some(position) { back = @reaches.before(position, place.angle) }
-  }
-
-  is_held = place.rise <= @floor + @tolerance or (touches_left and touches_right)
-  @keep(place, support, other_support, is_held)
+  touched = @sides_touched_if_free(place, beside) else return
+  @keep(place, supports, @is_held(place, touched))
 }
 
-fn Search.keep(edit self, place: Disk, support: Int, other_support: Int, is_held: Bool) {
+// The sides on which a place touches the front, or none if a disk is in its way.
+fn Search.sides_touched_if_free(self, place: Disk, beside: Int) -> Sides? {
+  var touched = Sides {}
+  for position in @reaches.outward_from(beside, place.angle) {
+    disk = @front.disk_at(position)
+    gap = @surface.gap_across(disk, place, place.angle - disk.angle)
+    if gap < -@slack { return none }
+    if gap <= @tolerance {
+      if @front.lies_left_of(disk, place) { touched.left = true }
+      if @front.lies_right_of(disk, place) { touched.right = true }
+    }
+  }
+
+  touched
+}
+
+// A place is held by the floor, or by a disk on each side, even if one of those is an overhang.
+// From any other place, a disk could roll lower.
+fn Search.is_held(self, place: Disk, touched: Sides) -> Bool {
+  place.rise <= @floor + @tolerance or (touched.left and touched.right)
+}
+
+fn Search.keep(edit self, place: Disk, supports: Supports, is_held: Bool) {
   disk = Disk { angle: place.angle.floor_mod(tau), rise: place.rise, radius: @radius }
-  supports = (max(support, other_support), min(support, other_support))
   @places.push(Place { disk, supports, is_held })
   @lowest = min(@lowest, place.rise)
 }
