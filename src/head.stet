@@ -18,6 +18,13 @@ pub const apart = 1.3
 // Items whose angles are this close to equal or opposite are on a straight spoke, not a spiral.
 const straight = 1e-9
 
+// Rough costs of a search of the wedges, counted in the items that a scan could try instead. It
+// tests both halves at each of about 16 levels, and each contact adds a few more levels and some
+// sorting. So a head whose items have many contacts, as on a spoke, is scanned. Only the speed
+// depends on these.
+const search_cost = 32
+const cost_per_contact = 8
+
 pub type Head<Item: Owned> {
   // The surface is flat, so an item's rise is its distance from the center.
   pub readonly pattern: Pattern<Item>,
@@ -25,8 +32,8 @@ pub type Head<Item: Owned> {
   angle: F64,
   // The sum of the squares of the radii so far.
   area: F64 = 0.0,
-  last_left: Link = Link {},
-  last_right: Link = Link {},
+  last_left: Step = Step {},
+  last_right: Step = Step {},
   wedges: Wedge = :empty,
 }
   claim identical(@pattern.surface, Surface.plane())
@@ -34,24 +41,24 @@ pub type Head<Item: Owned> {
   claim @last_left.is_last_in(@pattern.placed, :left)
   claim @last_right.is_last_in(@pattern.placed, :right)
 
-// The latest item that has a parent on one hand, and how many items back that parent is. Until
-// there is one, the step is 0.
-type Link { item: Size = 0, step: Size = 0 }
+// A step along a spiral, to an item from the parent that's `span` items before it. A head keeps the
+// last of each hand, whose span is 0 until there is one.
+type Step { item: Size = 0, span: Size = 0 }
 
-spec fn Link.is_last_in<Item: Owned>(self, placed: [Placed<Item>], hand: Hand) -> Bool {
-  if @step == 0 {
+spec fn Step.is_last_in<Item: Owned>(self, placed: [Placed<Item>], hand: Hand) -> Bool {
+  if @span == 0 {
     return every each in placed { each.parents.on(hand) is none }
   }
 
   @item < placed.size
-    and placed[@item].parents.on(hand) == @item - @step
+    and placed[@item].parents.on(hand) == @item - @span
     and every later in @item + 1..placed.size { placed[later].parents.on(hand) is none }
 }
 
 // If an item follows the one 13 before it along a spiral, the 12 between are on 12 others. So the
 // count stands until each of the 13 has had its turn to make a contact.
-fn Link.count_at(self, index: Size) -> Size {
-  if index - @item <= @step { @step } else { 0 }
+fn Step.count_at(self, index: Size) -> Size {
+  if index - @item <= @span { @span } else { 0 }
 }
 
 pub type HeadError = bad_spacing | bad_angle | bad_tolerance | bad_radius
@@ -90,10 +97,10 @@ pub fn Head.add(edit self, take item: Item, radius: F64) -> Size fails HeadError
   claim if succeeds {
     every hand: Hand {
       count = @pattern.placed[result].counts.on(hand)
-      every linked in 0..=result {
-        if @is_last_linked(linked, hand)
-            and @pattern.placed[linked].parents.on(hand) is some(parent) {
-          count == if result - linked <= linked - parent { linked - parent } else { 0 }
+      every child in 0..=result {
+        if @is_last_with_parent(child, hand)
+            and @pattern.placed[child].parents.on(hand) is some(parent) {
+          count == if result - child <= child - parent { child - parent } else { 0 }
         }
       }
     }
@@ -104,10 +111,10 @@ pub fn Head.add(edit self, take item: Item, radius: F64) -> Size fails HeadError
   claim if succeeds {
     every hand: Hand {
       count = @pattern.placed[result].counts.on(hand)
-      count == 0 or any linked in count..=result {
-        result - linked <= count
-          and @pattern.placed[linked].parents.on(hand) == linked - count
-          and @pattern.neighbors[linked].has(linked - count)
+      count == 0 or any child in count..=result {
+        result - child <= count
+          and @pattern.placed[child].parents.on(hand) == child - count
+          and @pattern.neighbors[child].has(child - count)
       }
     }
   }
@@ -129,8 +136,8 @@ pub fn Head.add(edit self, take item: Item, radius: F64) -> Size fails HeadError
   touched = @touched_by(disk)
 
   parents = Parents { left: @nearest(disk, touched, :left), right: @nearest(disk, touched, :right) }
-  if parents.left is some(older) { @last_left = Link { item: index, step: index - older } }
-  if parents.right is some(older) { @last_right = Link { item: index, step: index - older } }
+  if parents.left is some(older) { @last_left = Step { item: index, span: index - older } }
+  if parents.right is some(older) { @last_right = Step { item: index, span: index - older } }
   counts = Counts { left: @last_left.count_at(index), right: @last_right.count_at(index) }
   @pattern.add(item, disk, touched, parents, counts)
   @wedges.add(index, disk)
@@ -138,18 +145,18 @@ pub fn Head.add(edit self, take item: Item, radius: F64) -> Size fails HeadError
   index
 }
 
-// The numbers of the items that a new disk would touch, oldest first.
+// The numbers of the items that a new disk would touch, oldest first. Both ways give the same
+// answer, so this takes the one that's likely to be quicker.
 fn Head.touched_by(self, disk: Disk) -> List<Size> {
   claim @pattern.is_all_touched_by(disk, result) and is_ascending(result)
 
-  // Trying each item that reaches this far out is quicker if they're few, or if many of them touch,
-  // as on a spoke.
+  // The last item's contacts are a guess at how many this one will have.
   contacts = @pattern.neighbors.last()?.size else 0
-  if @pattern.is_above_all_but(disk, 32 + 8 * contacts) { return @pattern.touched_by(disk) }
-
-  var nearby = List<Size>()
-  @wedges.gather(disk, @pattern.tolerance, edit nearby)
-  @pattern.touched_among(nearby, disk)
+  if @pattern.scan_ends_within(search_cost + cost_per_contact * contacts, disk) {
+    @pattern.scan_for_touched(disk)
+  } else {
+    @wedges.search_for_touched(@pattern, disk)
+  }
 }
 
 // Of the touched items that a new disk is counterclockwise from (for a right spiral) or clockwise
@@ -166,7 +173,7 @@ fn Head.nearest(self, disk: Disk, touched: [Size], hand: Hand) -> Size? {
 }
 
 // Whether no item after this one has a parent on one hand.
-spec fn Head.is_last_linked(self, item: Int, hand: Hand) -> Bool {
+spec fn Head.is_last_with_parent(self, item: Int, hand: Hand) -> Bool {
   every later, placed in @pattern.placed { later <= item or placed.parents.on(hand) is none }
 }
 

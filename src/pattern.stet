@@ -244,8 +244,9 @@ pub spec fn times_reached(spirals: [List<Size>], item: Size) -> Int {
   spirals.sum(spiral => spiral[min(1, spiral.size)..].count_of(item))
 }
 
-// The numbers of the items that a new disk would touch, oldest first.
-internal fn Pattern.touched_by(self, disk: Disk) -> List<Size> {
+// The numbers of the items that a new disk would touch, oldest first. This tries each item, from
+// the newest back, until none that are left reach as high as the disk.
+internal fn Pattern.scan_for_touched(self, disk: Disk) -> List<Size> {
   claim @is_all_touched_by(disk, result)
   claim is_ascending(result)
 
@@ -272,24 +273,9 @@ internal fn Pattern.touched_by(self, disk: Disk) -> List<Size> {
   touched
 }
 
-// The same, given some items that include all of those.
-internal fn Pattern.touched_among(self, items: [Size], disk: Disk) -> List<Size> {
-  proved require every index, placed in @placed {
-    if @surface.touches(placed.disk, disk, @tolerance) { items.has(index) }
-  }
-
-  claim @is_all_touched_by(disk, result)
-  claim is_ascending(result)
-
-  var touched = items.filter(item => @surface.touches(@placed[item].disk, disk, @tolerance))
-  touched.sort()
-  touched.dedup()
-  touched
-}
-
-// Whether a new disk is too high to touch any items but the newest few.
-internal fn Pattern.is_above_all_but(self, disk: Disk, newest: Int) -> Bool {
-  crest = @crests.get(@crests.size - newest - 1) else return true
+// Whether that scan would try no more than some number of items.
+internal fn Pattern.scan_ends_within(self, items: Int, disk: Disk) -> Bool {
+  crest = @crests.get(@crests.size - items - 1) else return true
   crest < disk.rise - disk.radius - @tolerance
 }
 

@@ -362,7 +362,7 @@ fn touched_from_free_place<Item: Owned>(pattern: Pattern<Item>, disk: Disk) -> L
   }
 
   (surface, tolerance) = (pattern.surface, pattern.tolerance)
-  touched = pattern.touched_by(disk)
+  touched = pattern.scan_for_touched(disk)
   is_free = touched.all(older => surface.gap(pattern.placed[older].disk, disk) >= -tolerance)
   if not (is_free and surface.holds(disk, tolerance)) { panic("a new disk's place must be free") }
   touched

@@ -4,19 +4,19 @@ part of wedges
 
 // Angles are small numbers, so these steps can allow a fixed amount for rounding.
 proof fn Bounds.chord_is_bounded(self, older: F64, angle: F64) {
-  require @first <= older <= @last, 0.0 <= angle <= tau
+  require @least_angle <= older <= @greatest_angle, 0.0 <= angle <= tau
   claim @least_chord(angle) <= Surface.plane().chord(shorter_way(angle - older))
   claim @least_chord(angle) <= 4.0
 
   spec sweep = angle - older
-  spec direct = max(@first - angle, angle - @last)
-  spec far = max(@last - angle, angle - @first)
-  prove 0.0 <= @first <= 7.0 and 0.0 <= @last <= 7.0 and 0.0 <= older <= 7.0
+  spec direct = max(@least_angle - angle, angle - @greatest_angle)
+  spec far = max(@greatest_angle - angle, angle - @least_angle)
+  prove 0.0 <= @least_angle <= 7.0 and 0.0 <= @greatest_angle <= 7.0 and 0.0 <= older <= 7.0
   prove -7.0 <= sweep <= 7.0
-  prove @first - angle <= -sweep + 1e-14 and angle - @last <= sweep
-  prove -sweep <= @last - angle + 1e-14 and sweep <= angle - @first
+  prove @least_angle - angle <= -sweep + 1e-14 and angle - @greatest_angle <= sweep
+  prove -sweep <= @greatest_angle - angle + 1e-14 and sweep <= angle - @least_angle
   prove -7.0 <= direct <= 7.0 and -7.0 <= far <= 7.0
-  prove direct <= sweep.abs() + 1e-13 by { cases @first - angle < angle - @last }
+  prove direct <= sweep.abs() + 1e-13 by { cases @least_angle - angle < angle - @greatest_angle }
   prove sweep.abs() <= far + 1e-13 by { cases sweep < 0.0 }
   shorter_way_is_bounded(sweep)
   chord_is_half_sweep(shorter_way(sweep))
