@@ -4,6 +4,7 @@
 pub module
 
 import ./src/counts
+import ./src/errors
 import ./src/head
 import ./src/pattern
 import ./src/stack
@@ -16,14 +17,14 @@ pub type Point = surface.Point
 
 // Stacking on a cylinder or a cone.
 pub type Stack<Item: Owned> = stack.Stack<Item>
-pub type BadTolerance = stack.BadTolerance
-pub type StackError = stack.StackError
-pub type StartError = stack.StartError
-pub type RimError = stack.RimError
+pub type BadTolerance = errors.BadTolerance
+pub type StackError = errors.StackError
+pub type StartError = errors.StartError
+pub type RimError = errors.RimError
 
 // The fixed-angle layout on a flat disk.
 pub type Head<Item: Owned> = head.Head<Item>
-pub type HeadError = head.HeadError
+pub type HeadError = errors.HeadError
 pub const golden_angle: F64 = head.golden_angle
 pub const pressed = head.pressed
 pub const apart = head.apart

@@ -3,6 +3,7 @@
 
 import math { pi, tau }
 import ./counts { Counts, Hand, Parents }
+import ./errors { HeadError }
 import ./pattern { Pattern, Placed, is_ascending }
 import ./surface { Disk, Surface, is_length, shorter_way }
 import ./wedges { Wedge }
@@ -59,19 +60,6 @@ spec fn Step.is_last_in<Item: Owned>(self, placed: [Placed<Item>], hand: Hand) -
 // count stands until each of the 13 has had its turn to make a contact.
 fn Step.count_at(self, index: Size) -> Size {
   if index - @item <= @span { @span } else { 0 }
-}
-
-pub type HeadError = bad_spacing | bad_angle | bad_tolerance | bad_radius
-
-HeadError is Shown {
-  fn text(self) -> Text {
-    match self {
-      :bad_spacing => "the spacing must be from 1e-50 to 1e50"
-      :bad_angle => "the angle must be a finite number"
-      :bad_tolerance => "the tolerance must be 0 or from 1e-50 to 1e50"
-      :bad_radius => "an item's radius must be from 1e-50 to 1e50"
-    }
-  }
 }
 
 // At a spacing of 1, the head's area is the sum of its disks' areas. The angle is in radians.

@@ -1,6 +1,7 @@
 // Stacks disks on a cylinder or a cone, each in the lowest gap that's open to it.
 
 import ./counts { Counts, Hand }
+import ./errors { BadTolerance, RadiusError, RimError, StackError, StartError }
 import ./front { Front, next_around }
 import ./pattern { Pattern }
 import ./resting { resting_place }
@@ -45,68 +46,6 @@ pub type Stack<Item: Owned> { pub readonly pattern: Pattern<Item>, front: Front 
       }
   }
 
-// A tolerance must be finite, and coarse enough that rounding can't use it up.
-pub data BadTolerance { finest: F64 }
-
-BadTolerance is Shown {
-  fn text(self) -> Text {
-    "on this surface, the tolerance must be finite and at least {@finest}"
-  }
-}
-
-// `too_small` holds the smallest radius that the stack's tolerance allows.
-pub type StackError = bad_radius | too_small(F64) | no_room
-
-StackError is Shown {
-  fn text(self) -> Text {
-    match self {
-      :bad_radius => "an item's radius must be from 1e-50 to 1e50"
-      :too_small(smallest) => "an item whose radius is under {smallest} needs a finer tolerance"
-      :no_room => "the surface has no room for this item"
-    }
-  }
-}
-
-// A start fails with the first of these that applies.
-pub type StartError =
-  | not_empty
-  | bad_counts
-  | wrong_number
-  | bad_radius
-  | too_small(F64)
-  | does_not_fit
-
-StartError is Shown {
-  fn text(self) -> Text {
-    match self {
-      :not_empty => "only an empty stack can be started"
-      :bad_counts => "each count must be at least 1, and no more than twice the other"
-      :wrong_number => "a start takes as many items as its two counts add up to"
-      :bad_radius => StackError.bad_radius.text()
-      :too_small(smallest) => StackError.too_small(smallest).text()
-      :does_not_fit => "a ring with these counts and this radius doesn't fit the surface"
-    }
-  }
-}
-
-// A move to a height fails with the first of these that applies. `past_tip` holds the tip's height,
-// and `tolerance_too_fine` holds the finest that the new surface would allow. Only a trim fails
-// with `empty`, and it fails with nothing else.
-pub type RimError = bad_height | flat | past_tip(F64) | tolerance_too_fine(F64) | cuts_items | empty
-
-RimError is Shown {
-  fn text(self) -> Text {
-    match self {
-      :bad_height => "the height must be from 1e-50 to 1e50"
-      :flat => "a flat surface's rim can't be moved to a height"
-      :past_tip(tip) => "the cone ends in a tip at a height of {tip}"
-      :tolerance_too_fine(finest) => "that height needs a tolerance of at least {finest}"
-      :cuts_items => "a rim at that height would leave an item hanging over it"
-      :empty => "an empty stack can't be trimmed"
-    }
-  }
-}
-
 // The tolerance is a length. It's how far two disks may overlap, how far apart they may be and
 // still touch, and how close two places' rises have to be for a tie. The default is a billionth of
 // the surface's widest radius, or the finest that's allowed if that's more.
@@ -114,6 +53,7 @@ pub fn Stack.new(surface: Surface, tolerance: F64? = none) -> Stack<Item> fails 
   finest = finest_tolerance(surface)
   chosen = tolerance else max(1e-9 * surface.widest_radius(), finest)
   if not (chosen.is_finite() and is_at_least(chosen, finest)) { fail BadTolerance { finest } }
+
   Stack { pattern: Pattern.new(surface, chosen), front: Front.new(surface, chosen) }
 }
 
@@ -134,8 +74,7 @@ pub fn Stack.add(edit self, take item: Item, radius: F64) -> Size fails StackErr
     }
   }
 
-  if not is_length(radius) { fail :bad_radius }
-  if not is_at_least(radius, @smallest_radius()) { fail :too_small(@smallest_radius()) }
+  if @radius_error(radius) is some(error) { fail error.for_add() }
 
   disk = resting_place(@front, radius) else fail :no_room
   index = @pattern.placed.size
@@ -198,8 +137,7 @@ pub fn Stack.start(edit self, left: Int, right: Int, radius: F64, take items: Li
   if not @pattern.placed.is_empty() { fail :not_empty }
   if left < 1 or right < 1 or (left - right).abs() > min(left, right) { fail :bad_counts }
   if items.size - left != right { fail :wrong_number }
-  if not is_length(radius) { fail :bad_radius }
-  if not is_at_least(radius, @smallest_radius()) { fail :too_small(@smallest_radius()) }
+  if @radius_error(radius) is some(error) { fail error.for_start() }
 
   (surface, tolerance) = (@pattern.surface, @pattern.tolerance)
   ring = fitting_ring(surface, tolerance, Counts { left, right }, radius) else fail :does_not_fit
@@ -255,8 +193,7 @@ pub fn Stack.suitable_counts(self, radius: F64) -> Counts? uses nothing {
 
   claim if result is some(counts) { are_fibonacci_neighbors(counts.left, counts.right) }
 
-  if not @pattern.placed.is_empty() { return none }
-  if not (is_length(radius) and is_at_least(radius, @smallest_radius())) { return none }
+  if not @pattern.placed.is_empty() or @radius_error(radius) is not none { return none }
   fibonacci_counts(@pattern.surface, @pattern.tolerance, radius)
 }
 
@@ -350,9 +287,14 @@ fn Stack.has_ring_for(self, counts: Counts, radius: F64) -> Bool {
 
 fn finest_tolerance(surface: Surface) -> F64 { 10.0 * surface.rounding() }
 
-// Disks that aren't much larger than the tolerance could touch across each other, and the front
-// would no longer separate above from below.
-fn Stack.smallest_radius(self) -> F64 { 10.0 * @pattern.tolerance }
+fn Stack.radius_error(self, radius: F64) -> RadiusError? {
+  if not is_length(radius) { return :bad_radius }
+
+  // Disks that aren't much larger than the tolerance could touch across each other, and the front
+  // would no longer separate above from below.
+  smallest = 10.0 * @pattern.tolerance
+  if is_at_least(radius, smallest) { none } else { :too_small(smallest) }
+}
 
 // The numbers of the items that a new disk touches. It panics if the disk overlaps anything.
 fn touched_from_free_place<Item: Owned>(pattern: Pattern<Item>, disk: Disk) -> List<Size> {
