@@ -134,49 +134,14 @@ pub fn Stack.start(edit self, left: Int, right: Int, radius: F64, take items: Li
     }
   }
 
-  if not @pattern.placed.is_empty() { fail :not_empty }
-  if left < 1 or right < 1 or (left - right).abs() > min(left, right) { fail :bad_counts }
-  if items.size - left != right { fail :wrong_number }
-  if @radius_error(radius) is some(error) { fail error.for_start() }
+  @check_start(left, right, radius, items.size)
 
-  (surface, tolerance) = (@pattern.surface, @pattern.tolerance)
-  ring = fitting_ring(surface, tolerance, Counts { left, right }, radius) else fail :does_not_fit
+  (surface, tolerance, counts) = (@pattern.surface, @pattern.tolerance, Counts { left, right })
+  ring = fitting_ring(surface, tolerance, counts, radius) else fail :does_not_fit
   disks = ring.disks()
   front = Front.through(surface, tolerance, disks, ring.order())
-  counts = front.counts()
-  if counts != Counts { left, right } { panic("a ring that fits has the counts it was made for") }
-
-  // The contacts don't go all the way around until the last item.
-  var pattern = Pattern<Item>.new(surface, tolerance)
-  for index, item in take items {
-    invariant pattern.placed.size == index
-    invariant identical(pattern.surface, surface) and identical(pattern.tolerance, tolerance)
-    invariant every at, placed in pattern.placed {
-      identical(placed.item, (old items)[at])
-        and identical(placed.disk, disks[at])
-        and placed.counts
-          == (if at == disks.size - 1 { counts } else { Counts { left: 0, right: 0 } })
-        and surface.holds(placed.disk, tolerance)
-        and (every older in 0..at { not overlaps(surface, tolerance, disks[older], disks[at]) })
-        and every hand: Hand {
-          if placed.parents.on(hand) is some(parent) {
-            disks[parent].rise < disks[at].rise - tolerance
-          }
-        }
-    }
-
-    disk = disks[index]
-    touched = touched_from_free_place(pattern, disk)
-    parents = front.parents(disk)
-    if Hand.all.any(hand => parents.on(hand) is some(parent) and parent >= index) {
-      panic("a ring's lower items come first")
-    }
-
-    so_far = if index == disks.size - 1 { counts } else { Counts { left: 0, right: 0 } }
-    pattern.add(item, disk, touched, parents, so_far)
-  }
-
-  self = Stack { pattern, front }
+  if front.counts() != counts { panic("a ring that fits has the counts it was made for") }
+  self = Stack { pattern: record_ring(front, counts, disks, items), front }
 }
 
 // The counts to start with for some radius: the largest pair of neighboring Fibonacci numbers whose
@@ -281,10 +246,6 @@ fn Stack.move_onto(edit self, surface: Surface) {
   @front.move_rim(surface)
 }
 
-fn Stack.has_ring_for(self, counts: Counts, radius: F64) -> Bool {
-  fitting_ring(@pattern.surface, @pattern.tolerance, counts, radius) is not none
-}
-
 fn finest_tolerance(surface: Surface) -> F64 { 10.0 * surface.rounding() }
 
 fn Stack.radius_error(self, radius: F64) -> RadiusError? {
@@ -294,6 +255,79 @@ fn Stack.radius_error(self, radius: F64) -> RadiusError? {
   // would no longer separate above from below.
   smallest = 10.0 * @pattern.tolerance
   if is_at_least(radius, smallest) { none } else { :too_small(smallest) }
+}
+
+// Refuses a start for any reason but that its ring doesn't fit.
+fn Stack.check_start(self, left: Int, right: Int, radius: F64, item_count: Size) fails StartError {
+  if not @pattern.placed.is_empty() { fail :not_empty }
+  if left < 1 or right < 1 or (left - right).abs() > min(left, right) { fail :bad_counts }
+  if item_count - left != right { fail :wrong_number }
+  if @radius_error(radius) is some(error) { fail error.for_start() }
+}
+
+fn Stack.has_ring_for(self, counts: Counts, radius: F64) -> Bool {
+  fitting_ring(@pattern.surface, @pattern.tolerance, counts, radius) is not none
+}
+
+// The pattern of a starting ring, whose front goes through its disks. Each gets one of the items.
+fn record_ring<Item: Owned>(
+  front: Front,
+  counts: Counts,
+  disks: [Disk],
+  take items: List<Item>,
+) -> Pattern<Item> {
+  proved require items.size == disks.size
+  proved require every stop in front.stops {
+    stop.item < disks.size and identical(stop.disk, disks[stop.item])
+  }
+
+  claim result.placed.size == disks.size
+  claim identical(result.surface, front.surface) and identical(result.tolerance, front.tolerance)
+  claim is_ring_so_far(result, counts, disks, old items)
+
+  var pattern = Pattern<Item>.new(front.surface, front.tolerance)
+  for index, item in take items {
+    invariant pattern.placed.size == index
+    invariant identical(pattern.surface, front.surface)
+      and identical(pattern.tolerance, front.tolerance)
+    invariant is_ring_so_far(pattern, counts, disks, old items)
+
+    disk = disks[index]
+    touched = touched_from_free_place(pattern, disk)
+    parents = front.parents(disk)
+    if Hand.all.any(hand => parents.on(hand) is some(parent) and parent >= index) {
+      panic("a ring's lower items come first")
+    }
+
+    // The contacts don't go all the way around until the last item.
+    so_far = if index == disks.size - 1 { counts } else { Counts { left: 0, right: 0 } }
+    pattern.add(item, disk, touched, parents, so_far)
+  }
+
+  pattern
+}
+
+// Whether a pattern has a ring's first items, each in a free place and above its parents.
+spec fn is_ring_so_far<Item: Owned>(
+  pattern: Pattern<Item>,
+  counts: Counts,
+  disks: [Disk],
+  items: [Item],
+) -> Bool {
+  (surface, tolerance) = (pattern.surface, pattern.tolerance)
+  pattern.placed.size <= min(disks.size, items.size) and every at, placed in pattern.placed {
+    identical(placed.item, items[at])
+      and identical(placed.disk, disks[at])
+      and placed.counts
+        == (if at == disks.size - 1 { counts } else { Counts { left: 0, right: 0 } })
+      and surface.holds(placed.disk, tolerance)
+      and (every older in 0..at { not overlaps(surface, tolerance, disks[older], disks[at]) })
+      and every hand: Hand {
+        if placed.parents.on(hand) is some(parent) {
+          disks[parent].rise < disks[at].rise - tolerance
+        }
+      }
+  }
 }
 
 // The numbers of the items that a new disk touches. It panics if the disk overlaps anything.
