@@ -33,8 +33,8 @@ pub type Surface {
   // How much the radius grows, and how much z does, for each unit of rise.
   flare: F64,
   steepness: F64,
-  // The height at which a narrowing cone's sides meet, or would. It's infinite for any other
-  // surface.
+  // The height at which a narrowing cone's sides meet, or would, and so the highest that its rim
+  // can go. It's infinite for any other surface. It's kept because the slope would round it.
   internal readonly tip_height: F64,
   // The rise of the top rim.
   pub readonly length: F64,
@@ -101,31 +101,37 @@ internal fn Surface.plane() -> Surface {
   }
 }
 
+// A top rim is moved by giving its height or its rise, and its other measures are worked out from
+// the slope. That rounds them, so a measure that the move doesn't really change is kept as it was.
+
 // The same surface with its top rim at another height, or at its tip if that comes first.
 internal fn Surface.with_height(self, height: F64) -> Surface {
   require not @is_flat()
 
-  // Working the length out again could change its last digit.
   if height == @height { return self }
 
   reached = min(height, @tip_height)
-  @with_top_rim(reached / @steepness, reached)
+  length = reached / @steepness
+  Surface { ..self, length, height: reached, top_radius: @rim_radius_at(length) }
 }
 
 // The same surface without what's above some rise, which may be nothing.
 internal fn Surface.cut_at(self, rise: F64) -> Surface {
   if not (rise < @length) { return self }
 
-  // A cut that's only short of a tip by rounding leaves the tip where it was.
-  @with_top_rim(rise, if @is_tip_at(rise) { @height } else { rise * @steepness })
+  // If the top is still a point, the cut took off no more than rounding.
+  top_radius = @rim_radius_at(rise)
+  height = if top_radius == 0.0 { @height } else { rise * @steepness }
+  Surface { ..self, length: rise, height, top_radius }
 }
 
-fn Surface.with_top_rim(self, length: F64, height: F64) -> Surface {
-  top_radius = if @is_tip_at(length) { 0.0 } else { @radius_at(length) }
-  Surface { ..self, length, height, top_radius }
+// The radius of a rim at some rise. Where the slope takes away the whole bottom radius, rounding
+// can leave a little on either side of 0, so this makes it exactly 0. It can't go by `tip_height`,
+// since all of a flat disk is at the height of its center.
+fn Surface.rim_radius_at(self, rise: F64) -> F64 {
+  shrinkage = -@flare * rise
+  if is_at_least(shrinkage, @bottom_radius) { 0.0 } else { @radius_at(rise) }
 }
-
-fn Surface.is_tip_at(self, rise: F64) -> Bool { is_at_least(-@flare * rise, @bottom_radius) }
 
 // Whether two surfaces have the same bottom rim, slope and tip, wherever their top rims are.
 pub spec fn Surface.is_shaped_like(self, other: Surface) -> Bool {

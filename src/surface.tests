@@ -32,6 +32,20 @@ test "a surface's height and top radius read back exactly" {
   expect cone.height == height and cone.top_radius == top_radius
 }
 
+test "a rim that's short of a tip only by rounding has the height given, and no radius" {
+  cone = Surface.cone(F64(each(1..=9)), 0.0, 8.0)
+  height = 8.0 * (1.0 - F64.epsilon())
+  moved = cone.with_height(height)
+  expect moved.height == height and moved.top_radius == 0.0 and moved.tip_height == 8.0
+  expect moved.cut_at(moved.length * (1.0 - F64.epsilon())).height == height
+}
+
+test "a flat disk that's cut has a hole, unless the cut only takes off rounding" {
+  flat = Surface.cone(8.0, 0.0, 0.0)
+  expect flat.cut_at(6.0).height == flat.tip_height and flat.cut_at(6.0).top_radius == 2.0
+  expect flat.cut_at(8.0 * (1.0 - F64.epsilon())).top_radius == 0.0
+}
+
 test "a gap on a cylinder is measured the shorter way around" {
   cylinder = Surface.cylinder(10.0, 100.0)
   a = Disk { angle: 0.1, rise: 1.0, radius: 1.0 }
