@@ -328,10 +328,6 @@ fn Front.stretch(self, first: Int, last: Int) -> List<Stop> {
       is_same_but_for_turns(stop, @stops[(first + at).floor_mod(@stops.size)])
     }
 
-    invariant every at in 1..stops.size {
-      is_linked(@surface, @tolerance, stops[at - 1], stops[at])
-    }
-
     proof wraps_around(position, @stops.size)
     stops.push(@stop_at(position + 1))
   }

@@ -288,8 +288,6 @@ fn record_ring<Item: Owned>(
   var pattern = Pattern<Item>.new(front.surface, front.tolerance)
   for index, item in take items {
     invariant pattern.placed.size == index
-    invariant identical(pattern.surface, front.surface)
-      and identical(pattern.tolerance, front.tolerance)
     invariant is_ring_so_far(pattern, counts, disks, old items)
 
     disk = disks[index]

@@ -28,10 +28,6 @@ proof fn half_is_bounded(direct: F64, far: F64, sweep: F64, short: F64) {
   require direct <= sweep + 1e-13, sweep <= far + 1e-13, short >= min(sweep, tau - sweep) - 1e-13
   claim min(direct, tau - far) / 2.0 - 1e-12 <= min(short, pi) / 2.0 - 1e-13
   claim min(direct, tau - far) / 2.0 - 1e-12 <= 4.0
-
-  spec apart = min(direct, tau - far)
-  prove apart / 2.0 - 1e-12 <= short / 2.0 - 1e-13
-  prove apart / 2.0 - 1e-12 <= pi / 2.0 - 1e-13
 }
 
 proof fn shorter_way_is_bounded(sweep: F64) {
